@@ -1,0 +1,62 @@
+// Places on a road, in whole feet. One axis runs along the road from milepost 0. The other runs
+// across it from the centerline, and is negative on the left as the mileposts rise.
+
+// One square foot, named by its lower edge on each axis.
+pub data Foot { along: Int, across: Int }
+
+// The whole feet between this one and the centerline, so 0 for the first foot on either side.
+pub fn Foot.offset(self) -> Int {
+  if @across < 0 { -1 - @across } else { @across }
+}
+
+pub type Side = left | right | both
+
+pub fn Side.has(self, foot: Foot) -> Bool {
+  match self {
+    :left => foot.across < 0
+    :right => foot.across >= 0
+    :both => true
+  }
+}
+
+// A span stops short of `to`, so two that meet at a line share no foot.
+pub data Span { from: Int, to: Int } where from < to
+
+pub fn Span.length(self) -> Int { @to - @from }
+
+pub fn Span.has(self, at: Int) -> Bool { @from <= at < @to }
+
+pub fn Span.overlaps(self, other: Span) -> Bool { @from < other.to and other.from < @to }
+
+pub data Area { along: Span, across: Span }
+
+pub fn Area.has(self, foot: Foot) -> Bool { @along.has(foot.along) and @across.has(foot.across) }
+
+pub fn Area.overlaps(self, other: Area) -> Bool {
+  @along.overlaps(other.along) and @across.overlaps(other.across)
+}
+
+pub fn Area.square_feet(self) -> Int { @along.length() * @across.length() }
+
+pub fn Area.side(self) -> Side {
+  if @across.to <= 0 { :left } else if @across.from >= 0 { :right } else { :both }
+}
+
+// Returns the two as one area, if `next` carries on from the whole of this one's far edge.
+pub fn Area.joined(self, next: Area) -> Area? {
+  claim if result is some(whole) {
+    every foot: Foot {
+      whole.has(foot) == (@has(foot) or next.has(foot)) and not (@has(foot) and next.has(foot))
+    }
+  }
+
+  if @across == next.across and @along.to == next.along.from {
+    return Area { along: Span { from: @along.from, to: next.along.to }, across: @across }
+  }
+
+  if @along == next.along and @across.to == next.across.from {
+    return Area { along: @along, across: Span { from: @across.from, to: next.across.to } }
+  }
+
+  none
+}
