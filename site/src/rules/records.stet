@@ -1,0 +1,61 @@
+// A record makes one party responsible for some of the ground on or beside a road.
+import ./damage { Damage, Question, Work }
+import ./ground { Foot, Side, Span }
+import ./parties { Party }
+import ./roads { Road }
+import ./terms { Term }
+
+// A record overrides those in the layers below it.
+pub table Kind | title: Str     | layer: Int {
+  right_of_way | "Right-of-way" | 1
+  deed         | "Deed"         | 1
+  agreement    | "Agreement"    | 2
+  permit       | "Permit"       | 3
+}
+
+pub data Record {
+  key id: Text,
+  title: Text,
+  kind: Kind,
+  party: Party,
+  road: Road,
+  along: Span,
+  side: Side,
+  offsets: Span,
+  term: Term = Term {},
+  work: List<Work> = [:ditch, :pipe, :tree, :pothole],
+  // A permit counts only if the damage touches the thing that was permitted.
+  only_if: Question? = none,
+}
+
+pub fn Record.covers(self, foot: Foot) -> Bool {
+  @along.has(foot.along) and @side.has(foot) and @offsets.has(foot.offset())
+}
+
+// Whether a record counts for some damage, on the ground that it covers, and if not, why.
+pub type Standing =
+  | applies
+  | awaits_answer
+  | other_road
+  | not_started
+  | expired
+  | other_work
+  | out_of_season
+  | not_touched
+
+pub fn Standing.counts(self) -> Bool { self is :applies | :awaits_answer }
+
+pub fn Record.standing(self, damage: Damage) -> Standing {
+  if @road != damage.road { return :other_road }
+  if @term.starts_after(damage.date) { return :not_started }
+  if @term.ends_before(damage.date) { return :expired }
+  if not @work.has(damage.work) { return :other_work }
+  if not @term.has(damage.date) { return :out_of_season }
+
+  question = @only_if else return :applies
+  match damage.answer(question) {
+    :yes => :applies
+    :unsure => :awaits_answer
+    :no => :not_touched
+  }
+}
