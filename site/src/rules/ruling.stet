@@ -61,7 +61,23 @@ pub fn rule(records: [Record], damage: Damage, foot: Foot) -> Ruling {
     }
   }
 
-  weigh(records.filter(record => record.covers(foot) and record.standing(damage).counts()), damage)
+  weigh(records.filter(record => has_a_say(record, damage, foot)), damage)
+}
+
+fn has_a_say(record: Record, damage: Damage, foot: Foot) -> Bool {
+  record.covers(foot) and record.standing(damage).counts()
+}
+
+// Two feet that lie under the same records get the same ruling.
+pub proof fn rules_alike(records: [Record], damage: Damage, one: Foot, other: Foot) {
+  require every record in records { record.covers(one) == record.covers(other) }
+  claim rule(records, damage, one) == rule(records, damage, other)
+
+  filter_same(
+    records,
+    record => has_a_say(record, damage, one),
+    record => has_a_say(record, damage, other),
+  )
 }
 
 spec fn is_unrivaled(record: Record, records: [Record], damage: Damage, foot: Foot) -> Bool {
