@@ -1,6 +1,6 @@
 // A record makes one party responsible for some of the ground on or beside a road.
 import ./damage { Damage, Question, Work }
-import ./ground { Foot, Side, Span }
+import ./ground { Area, Foot, Side, Span }
 import ./parties { Party }
 import ./roads { Road }
 import ./terms { Term }
@@ -57,5 +57,25 @@ pub fn Record.standing(self, damage: Damage) -> Standing {
     :yes => :applies
     :unsure => :awaits_answer
     :no => :not_touched
+  }
+}
+
+// Whether the record covers any of the damaged ground, whatever its terms.
+pub fn Record.reaches(self, damage: Damage) -> Bool {
+  claim every foot: Foot {
+    if @road == damage.road and damage.area.has(foot) and @covers(foot) { result }
+  }
+
+  @road == damage.road and @areas().any(area => area.overlaps(damage.area))
+}
+
+// Returns the record's ground, as one area for each side that it's on.
+pub fn Record.areas(self) -> List<Area> {
+  left = Area { along: @along, across: Span { from: -@offsets.to, to: -@offsets.from } }
+  right = Area { along: @along, across: @offsets }
+  match @side {
+    :left => [left]
+    :right => [right]
+    :both => [left, right]
   }
 }

@@ -1,0 +1,29 @@
+// Which questions are worth asking about some damage.
+import ./damage { Damage, Question }
+import ./ground { Foot }
+import ./records { Record }
+import ./safety
+
+pub fn questions(records: [Record], damage: Damage) -> List<Question> {
+  // If any foot is waiting for an answer, its question is asked.
+  claim every record in records {
+    every foot: Foot {
+      if damage.area.has(foot)
+          and record.covers(foot)
+          and record.standing(damage) == :awaits_answer {
+        record.only_if is some(question) and result.has(question)
+      }
+    }
+  }
+
+  claim every hazard in safety.hazards_of(damage.work) { result.has(:hazard(hazard)) }
+
+  var asked = safety.hazards_of(damage.work).map(hazard => Question.hazard(hazard))
+  for record in records {
+    question = record.only_if else continue
+    is_in_force = record.standing(damage) is :applies | :awaits_answer | :not_touched
+    if is_in_force and record.reaches(damage) and not asked.has(question) { asked.push(question) }
+  }
+
+  asked
+}
