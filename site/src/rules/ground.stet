@@ -28,12 +28,24 @@ pub fn Span.has(self, at: Int) -> Bool { @from <= at < @to }
 
 pub fn Span.overlaps(self, other: Span) -> Bool { @from < other.to and other.from < @to }
 
+pub fn Span.contains(self, other: Span) -> Bool { @from <= other.from and other.to <= @to }
+
 pub data Area { along: Span, across: Span }
 
 pub fn Area.has(self, foot: Foot) -> Bool { @along.has(foot.along) and @across.has(foot.across) }
 
 pub fn Area.overlaps(self, other: Area) -> Bool {
   @along.overlaps(other.along) and @across.overlaps(other.across)
+}
+
+pub fn Area.contains(self, other: Area) -> Bool {
+  claim if result {
+    every foot: Foot {
+      if other.has(foot) { @has(foot) }
+    }
+  }
+
+  @along.contains(other.along) and @across.contains(other.across)
 }
 
 pub fn Area.square_feet(self) -> Int { @along.length() * @across.length() }

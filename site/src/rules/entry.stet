@@ -1,0 +1,124 @@
+// The form as the foreman has filled it in, and how that's read as damage.
+import time { Date }
+import ./damage { Damage, Work }
+import ./ground { Area, Side, Span }
+import ./mileposts { Milepost }
+import ./replies { Reply }
+import ./roads { Road, max_offset }
+
+// On one side, `first_offset` and `second_offset` are the near and far edges. On both, they're how
+// far the damage reaches to the left and to the right.
+pub data Entry {
+  work: Work = :ditch,
+  road: Road = :mill_creek,
+  from: Text = "",
+  to: Text = "",
+  side: Side = :right,
+  first_offset: Text = "",
+  second_offset: Text = "",
+  date: Date?,
+  replies: List<Reply> = [],
+}
+
+pub type Field = from | to | first_offset | second_offset | date
+
+pub data Problem { field: Field, advice: Text }
+
+pub type Reading = ready(Damage) | unfinished(Problem)
+
+pub fn Entry.read(self) -> Reading {
+  claim if result is :ready(damage) {
+    0 <= damage.area.along.from
+      and damage.area.along.to <= @road.feet()
+      and -100 <= damage.area.across.from
+      and damage.area.across.to <= 100
+  }
+
+  claim if result is :ready(damage) and @side != :both { damage.area.side() == @side }
+
+  area = (Area { along: @along(), across: @across() }) catch problem { return :unfinished(problem) }
+  date =
+    @date else return :unfinished(Problem { field: :date, advice: "Enter the date it was found." })
+  answers = replies.still_holding(@replies, @road, @work, area)
+  :ready(Damage { road: @road, area, work: @work, date, answers })
+}
+
+fn Entry.along(self) -> Span {
+  from = read_milepost(@from, :from, @road)
+  to = if @to.is_blank() { from } else { read_milepost(@to, :to, @road) }
+  span_between(from, to, @road.feet())
+}
+
+fn Entry.across(self) -> Span {
+  first = read_offset(@first_offset, :first_offset)
+  is_spot = @side != :both and @second_offset.is_blank()
+  second = if is_spot { first } else { read_offset(@second_offset, :second_offset) }
+  if @side == :both {
+    if first + second == 0 {
+      fail Problem { field: :second_offset, advice: "Make it at least a foot wide." }
+    }
+
+    return Span { from: -first, to: second }
+  }
+
+  offsets = span_between(first, second, max_offset)
+  if @side == :left { Span { from: -offsets.to, to: -offsets.from } } else { offsets }
+}
+
+// The ends may come in either order. If they're the same, the span is the one foot there.
+fn span_between(one: Int, other: Int, limit: Int) -> Span {
+  if one != other { return Span { from: min(one, other), to: max(one, other) } }
+  from = min(one, limit - 1)
+  Span { from, to: from + 1 }
+}
+
+fn read_milepost(text: Str, field: Field, road: Road) -> Int {
+  claim if succeeds { 0 <= result <= road.feet() }
+
+  if text.is_blank() {
+    fail Problem { field, advice: "Enter the milepost where it starts." }
+  }
+
+  // Some phones' keypads have a comma in place of the point.
+  milepost = Milepost.read(text.trim().replace(",", "."))
+    else fail Problem { field, advice: "Write a milepost such as 1.25, with up to three decimals." }
+
+  if milepost < 0.0 or milepost > road.end {
+    fail Problem { field, advice: "{road.title} runs from milepost 0 to {road.end}." }
+  }
+
+  mileposts.to_feet(milepost)
+}
+
+fn read_offset(text: Str, field: Field) -> Int {
+  if text.is_blank() {
+    fail Problem { field, advice: "Enter its distance from the centerline." }
+  }
+
+  feet = text.trim().to_int()
+    else fail Problem { field, advice: "Give the distance in whole feet." }
+  if not (0 <= feet <= max_offset) {
+    fail Problem { field, advice: "The records cover 0 to {max_offset} feet from the centerline." }
+  }
+
+  feet
+}
+
+// Fills in the fields for an area, to the nearest thousandth of a mile.
+pub fn Entry.placed_at(self, area: Area) -> Entry {
+  across = area.across
+  (first, second) = match area.side() {
+    :left => (-across.to, -across.from)
+    :right => (across.from, across.to)
+    :both => (-across.from, across.to)
+  }
+
+  Entry {
+    ..self,
+    from: "{mileposts.from_feet(area.along.from)}",
+    to: "{mileposts.from_feet(area.along.to)}",
+    side: area.side(),
+    first_offset: "{first}",
+    second_offset: "{second}",
+  }
+}

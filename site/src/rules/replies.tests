@@ -1,0 +1,30 @@
+import ./fixtures { area, damage_at }
+
+const water = Question.hazard(:water)
+
+fn after_change(
+  answer: Answer,
+  now: Area,
+  road: Road = :mill_creek,
+  work: Work = :ditch,
+) -> Answer? {
+  var replies = List<Reply>()
+  note(edit replies, damage_at(area(100, 200, 16, 24)), water, answer)
+  still_holding(replies, road, work, now).get(water)
+}
+
+test "a no holds when the damage shrinks, but not when it grows" {
+  expect after_change(:no, area(100, 150, 16, 24)) == Answer.no
+  expect after_change(:no, area(100, 201, 16, 24)) is none
+  expect after_change(:no, area(100, 200, 15, 24)) is none
+}
+
+test "a yes holds until the damage has moved away" {
+  expect after_change(:yes, area(199, 300, 16, 24)) == Answer.yes
+  expect after_change(:yes, area(200, 300, 16, 24)) is none
+}
+
+test "nothing carries over to another road or another kind of damage" (answer: Answer) {
+  expect after_change(answer, area(100, 200, 16, 24), road: :quarry) is none
+  expect after_change(answer, area(100, 200, 16, 24), work: :pipe) is none
+}
