@@ -1,0 +1,70 @@
+// How records and rulings are explained.
+import ../rules/damage { Damage, Work }
+import ../rules/records { Record }
+import ../rules/ruling { Ruling }
+import ../rules/terms { Season, Term }
+import ./english
+
+// Returns, for example, "AG-11, Winter plow turnaround".
+pub fn citation(record: Record) -> Text { "{record.id}, {record.title}" }
+
+pub fn work(record: Record) -> Text {
+  if Work.all.all(kind => record.work.has(kind)) { return "all work" }
+  english.list(record.work.map(kind => "{kind.plural}"))
+}
+
+fn season(days: Season) -> Text {
+  "{english.month_day(days.first)} to {english.month_day(days.last)}"
+}
+
+pub fn term(dates: Term) -> Text {
+  parts = [
+    dates.season.map(days => "{season(days)} each year"),
+    dates.first.map(first => "from {english.date(first)}"),
+    dates.last.map(last => "through {english.date(last)}"),
+  ].filter_map(part => part)
+  if parts.is_empty() { "at all times" } else { parts.join(", ") }
+}
+
+pub fn who(decision: Ruling) -> Text {
+  names = decision.parties().map(party => "{party.short}").join(" or ")
+  match decision.verdict {
+    :assigned(party) => party.title
+    :disputed(:no_record) => "Disputed: no owner on record"
+    :disputed(_) => "Disputed: {names}"
+  }
+}
+
+pub fn why(decision: Ruling) -> Text {
+  ids = english.list(decision.basis.map(record => record.id))
+  match decision.verdict {
+    :assigned(_) => decision.basis.map(grounds).join(" ")
+    :disputed(:no_record) => "No right-of-way or deed covers this ground."
+    :disputed(:conflict) => "{ids} give this ground to different parties."
+    :disputed(:unanswered) =>
+      "Which of {ids} applies depends on what the damage touches, and that isn't confirmed."
+  }
+}
+
+fn grounds(record: Record) -> Text {
+  match record.kind {
+    :right_of_way => "Inside the right-of-way ({citation(record)})."
+    :deed => "On private land, past the right-of-way ({citation(record)})."
+    :agreement => "An agreement covers {work(record)} here ({citation(record)})."
+    :permit => "The permit holder answers for this ({citation(record)})."
+  }
+}
+
+// Says whether a record counts for this damage, and if not, why.
+pub fn standing(record: Record, found: Damage) -> Text {
+  match record.standing(found) {
+    :applies => "Applies"
+    :awaits_answer => "Waits on your answer"
+    :other_road => "Is for another road"
+    :not_started => "Isn't in force yet"
+    :expired => "Has expired"
+    :other_work => "Doesn't cover {found.work.plural}"
+    :out_of_season => "Is out of season"
+    :not_touched => "Isn't touched by the damage"
+  }
+}
