@@ -109,6 +109,9 @@ main { max-width: 84rem; margin-inline: auto; padding: 1rem clamp(0.5rem, 2vw, 1
 }
 .pin.tint-disputed { border-radius: 3px }
 
+/* In one column, the safety advice still comes first. */
 @media (width < 60rem) {
   .desk { grid-template-columns: minmax(0, 1fr) }
+  .asking, .telling { display: contents }
+  .safety { order: -1 }
 }

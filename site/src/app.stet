@@ -1,7 +1,9 @@
 import site
 import ./job
+import ./views/questions { Questions }
 import ./views/report { Report }
 import ./views/verdicts { Verdicts }
+import ./views/warning { Warning }
 
 const config = site.Config { base: "./" }
 
@@ -12,8 +14,12 @@ view Page() {
   </header>
   <main>
     <div class="desk">
-      <div class="asking"><Report/></div>
+      <div class="asking">
+        <Report/>
+        if job.found is some(found) { <Questions found={found}/> }
+      </div>
       <div class="telling">
+        <Warning found={job.found}/>
         <section class="panel" aria-labelledby="answer-title">
           <h2 id="answer-title">"Whose job it is"</h2>
           if job.found is some(found) {

@@ -48,6 +48,7 @@ pub fn reason(advice: Advice) -> Text {
       if is_on_roadway { dangers.insert(0, "damage in a lane or on the shoulder") }
       "There is {english.list(dangers)}."
     }
+    :secure_until_checked([]) => "If it could endanger traffic, cones come before paperwork."
     :secure_until_checked(unchecked) =>
       "Not yet ruled out: {unchecked.map(hazard => "{name(hazard)}").join("; ")}."
     :no_danger => "It's clear of the lanes and shoulders, and each hazard has been ruled out."
@@ -58,7 +59,7 @@ pub fn reason(advice: Advice) -> Text {
 pub fn steps(advice: Advice) -> List<Text> {
   :secure(_, found) = advice else return []
   found.map(precaution) + [
-    "Warn traffic both ways with signs and cones, and flag any lane that's blocked.",
+    "Look for wires, then warn traffic both ways with signs and cones. Flag any blocked lane.",
     "Do this now, whoever owns it. The bill can be settled later.",
   ]
 }

@@ -1,0 +1,40 @@
+// The follow-ups, which change with the kind of damage and the records that it lies on.
+import ../county/book
+import ../job
+import ../rules/damage { Answer, Damage, Question }
+import ../rules/follow_ups
+import ../words/hazards
+
+table label(answer: Answer) -> Str {
+  :yes    => "Yes"
+  :no     => "No"
+  :unsure => "Not sure"
+}
+
+pub view Questions(found: Damage) {
+  <section class="panel questions" id="questions" aria-labelledby="questions-title">
+    <h2 id="questions-title">"What does it touch?"</h2>
+    for at, question in follow_ups.questions(book.all, found) key hazards.ask(question) {
+      <Ask number={at} question={question} given={found.answer(question)}/>
+    }
+  </section>
+}
+
+view Ask(number: Int, question: Question, given: Answer) {
+  <div class="question" role="radiogroup" aria-label={hazards.ask(question)}>
+    <p>{hazards.ask(question)}</p>
+    <div class="choices">
+      for answer in Answer.all {
+        <label class={answer.name}>
+          <input
+            type="radio"
+            name="question-{number}"
+            checked={given == answer}
+            on.change={job.answer(question, answer)}
+          />
+          {label(answer)}
+        </label>
+      }
+    </div>
+  </div>
+}

@@ -1,0 +1,33 @@
+import test_tabs { css, open_tab }
+import ../driving { answer, place, responsible }
+
+with test_tabs
+
+test "the driveway's portion follows the answer about the driveway" {
+  tab = open_tab("/")
+  answer(tab, "Okafor driveway", "yes")
+  expect responsible(tab)[..3]
+    == ["Harlow County Highways", "Okafor Farm", "Harlow County Highways"]
+  answer(tab, "Okafor driveway", "no")
+  expect responsible(tab)[..2] == ["Harlow County Highways", "Town of Alder"]
+  expect tab.texts(css(".verdicts b"))[0] == "MP 2.340–2.380 · 211 × 10 ft"
+  answer(tab, "Okafor driveway", "unsure")
+  expect responsible(tab)[1] == "Disputed: County or Okafor"
+}
+
+test "the other side asks about its own driveway, and borrows no answer" {
+  tab = open_tab("/")
+  answer(tab, "Okafor driveway", "yes")
+  tab.click("north side")
+  expect tab.texts(css(".question p"))[3..] == ["Does it touch the Lindqvist driveway or its pipe?"]
+  expect tab.count(css(".question .unsure input:checked")) == 4
+}
+
+test "a tree in the wires is the co-op's" {
+  tab = open_tab("/")
+  tab.click("Fallen tree")
+  tab.click("north side")
+  place(tab, "1.5", "1.505")
+  answer(tab, "wires", "yes")
+  expect responsible(tab) == ["Pine Fork Electric Co-op", "Harlow County Highways"]
+}

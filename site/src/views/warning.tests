@@ -1,0 +1,41 @@
+import test_tabs { css, open_tab }
+import ../driving { answer, place, responsible, rule_out_hazards, safety_headline }
+
+with test_tabs
+
+test "a site is called safe only once each hazard is ruled out, and only that site" {
+  tab = open_tab("/")
+  answer(tab, "water", "no")
+  expect tab.texts(css(".safety p"))
+    == ["Not yet ruled out: an undercut shoulder; some other danger to traffic."]
+  rule_out_hazards(tab)
+  expect safety_headline(tab) == "no danger to traffic reported"
+  place(tab, "0.5", "0.6")
+  expect safety_headline(tab) == "secure the site until you've checked it"
+}
+
+test "damage on the shoulder is secured first without anything being asked" {
+  tab = open_tab("/")
+  tab.type("Feet from center", "14")
+  expect safety_headline(tab) == "secure the site first"
+  rule_out_hazards(tab)
+  expect safety_headline(tab) == "secure the site first"
+}
+
+test "a hazard on private land is still secured first" {
+  tab = open_tab("/")
+  place(tab, "2", "2.01")
+  tab.type("Feet from center", "40")
+  tab.type("Out to (feet)", "50")
+  answer(tab, "water", "yes")
+  expect responsible(tab) == ["Okafor Farm"]
+  expect safety_headline(tab) == "secure the site first"
+  expect tab.texts(css(".safety li"))[0].starts_with("Sign the wet stretch")
+}
+
+test "a half-filled form still gets a warning" {
+  tab = open_tab("/")
+  rule_out_hazards(tab)
+  tab.type("From milepost", "")
+  expect safety_headline(tab) == "secure the site until you've checked it"
+}
