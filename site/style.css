@@ -9,6 +9,7 @@
   --font-sans: -apple-system, "Segoe UI", Roboto, "Liberation Sans", Arial, sans-serif;
   --radius: 6px;
   --paper: light-dark(#efece3, #151613);
+  --sign-green: #0b6b45;
   --asphalt: #2b2d30;
   --road-yellow: #f7c531;
   --dispute-text: light-dark(#b3261e, #ff9c92);
@@ -32,12 +33,12 @@ main { max-width: 84rem; margin-inline: auto; padding: 1rem clamp(0.5rem, 2vw, 1
   padding: 0.2rem 0.8rem;
   border: 2px solid #fff;
   border-radius: 7px;
-  box-shadow: 0 0 0 3px #0b6b45;
+  box-shadow: 0 0 0 3px var(--sign-green);
   font-size: 1.6rem;
   font-weight: 700;
   letter-spacing: 0.02em;
   color: #fff;
-  background: #0b6b45;
+  background: var(--sign-green);
 }
 .masthead p { flex: 1 1 14rem; margin: 0; font-size: 0.9rem }
 

@@ -1,5 +1,6 @@
 import site
 import ./job
+import ./map/site_map { SiteMap }
 import ./views/questions { Questions }
 import ./views/report { Report }
 import ./views/verdicts { Verdicts }
@@ -22,6 +23,7 @@ view Page() {
         <Warning found={job.found}/>
         <section class="panel" aria-labelledby="answer-title">
           <h2 id="answer-title">"Whose job it is"</h2>
+          <SiteMap road={job.form.road} found={job.found} shares={job.shares}/>
           if job.found is some(found) {
             <Verdicts found={found} shares={job.shares}/>
           }
