@@ -1,6 +1,8 @@
 import site
+import widgets/toasts
 import ./job
 import ./map/site_map { SiteMap }
+import ./views/messages { Messages }
 import ./views/questions { Questions }
 import ./views/report { Report }
 import ./views/verdicts { Verdicts }
@@ -29,7 +31,9 @@ view Page() {
           }
           if job.problem is some(problem) { <p class="empty">"No answer yet. {problem.advice}"</p> }
         </section>
+        if job.found is some(found) { <Messages found={found} shares={job.shares}/> }
       </div>
     </div>
   </main>
+  <toasts.ToastList/>
 }

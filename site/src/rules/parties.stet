@@ -7,7 +7,6 @@ pub table Party | title: Str                  | short: Str  | contact: Str      
   drainage      | "Drainage District 9"       | "Drainage"  | "District 9 ditch rider"   | "555-0109" | false
   railroad      | "Harlow & Western Railroad" | "Railroad"  | "H&W roadmaster"           | "555-0177" | false
   electric      | "Pine Fork Electric Co-op"  | "Electric"  | "Pine Fork line desk"      | "555-0133" | false
-  engineer      | "County Engineer"           | "Engineer"  | "County Engineer's office" | "555-0101" | false
   okafor        | "Okafor Farm"               | "Okafor"    | "Ruth Okafor"              | "555-0151" | true
   lindqvist     | "Lindqvist residence"       | "Lindqvist" | "Per Lindqvist"            | "555-0152" | true
   baptiste      | "Baptiste Orchard"          | "Baptiste"  | "Marie Baptiste"           | "555-0153" | true
@@ -16,4 +15,5 @@ pub table Party | title: Str                  | short: Str  | contact: Str      
   yoder         | "Yoder Dairy"               | "Yoder"     | "Amos Yoder"               | "555-0156" | true
   timber        | "Northfall Timber"          | "Northfall" | "Northfall forester"       | "555-0157" | true
   camp          | "Camp Heron"                | "Camp"      | "Camp Heron caretaker"     | "555-0158" | true
+  engineer      | "County Engineer"           | "Engineer"  | "County Engineer's office" | "555-0101" | false
 }

@@ -36,13 +36,13 @@ pub fn who(decision: Ruling) -> Text {
 }
 
 pub fn why(decision: Ruling) -> Text {
-  ids = english.list(decision.basis.map(record => record.id))
+  rivals = decision.basis.map(record => "{record.id} ({record.party.short})")
   match decision.verdict {
     :assigned(_) => decision.basis.map(grounds).join(" ")
     :disputed(:no_record) => "No right-of-way or deed covers this ground."
-    :disputed(:conflict) => "{ids} give this ground to different parties."
-    :disputed(:unanswered) =>
-      "Which of {ids} applies depends on what the damage touches, and that isn't confirmed."
+    :disputed(:conflict) =>
+      "{english.list(rivals)} {if rivals.size == 2 { "both" } else { "all" }} cover this ground."
+    :disputed(:unanswered) => "It's {rivals.join(" or ")}, once it's known what the damage touches."
   }
 }
 
@@ -51,7 +51,7 @@ fn grounds(record: Record) -> Text {
     :right_of_way => "Inside the right-of-way ({citation(record)})."
     :deed => "On private land, past the right-of-way ({citation(record)})."
     :agreement => "An agreement covers {work(record)} here ({citation(record)})."
-    :permit => "The permit holder answers for this ({citation(record)})."
+    :permit => "It touches what the permit holder has to keep up ({citation(record)})."
   }
 }
 

@@ -14,5 +14,5 @@ expect work(filed("RW-101")) == "all work"
 test "a conflict names both parties and both records" {
   conflict = Ruling { verdict: :disputed(:conflict), basis: [filed("RW-102"), filed("RW-103")] }
   expect who(conflict) == "Disputed: County or Town"
-  expect why(conflict) == "RW-102 and RW-103 give this ground to different parties."
+  expect why(conflict) == "RW-102 (County) and RW-103 (Town) both cover this ground."
 }

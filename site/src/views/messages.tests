@@ -1,0 +1,66 @@
+import test_tabs { BrowserTab, css, open_tab }
+import ../driving { answer, place, rule_out_hazards }
+
+with test_tabs
+
+fn copied_for(tab: BrowserTab, party: Str) -> Text {
+  tab.click("Copy the message to {party}")
+  tab.copied() else panic("nothing was copied")
+}
+
+test "each party gets one message, about its own portions" {
+  tab = open_tab("/")
+  answer(tab, "driveway", "yes")
+  expect tab.texts(css(".message h3"))
+    == ["Harlow County Highways", "Town of Alder", "Okafor Farm", "County Engineer"]
+  expect tab.texts(css(".message.tint-county .pin")) == ["1", "3", "5"]
+  expect tab.texts(css(".message.tint-town .pin")) == ["4", "5", "6"]
+  expect tab.texts(css(".message.tint-okafor .pin")) == ["2"]
+  expect tab.texts(css(".message.tint-engineer .pin")) == ["5"]
+
+  place(tab, "2.3", "2.32")
+  expect tab.texts(css(".message h3")) == ["Harlow County Highways"]
+}
+
+test "the town's message keeps its job apart from the dispute" {
+  tab = open_tab("/")
+  rule_out_hazards(tab)
+  expect copied_for(tab, "Town of Alder") == """
+    Alder public works: on Mar 1, 2027, a county crew found a washed-out ditch on Mill Creek Road at MP 2.340–2.430.
+
+    By the county's records, this is your job:
+    • MP 2.380–2.400, 17–27 ft south of center (106 × 10 ft). An agreement covers ditches and pipes here (AG-11, Winter plow turnaround).
+    • MP 2.410–2.430, 17–27 ft south of center (105 × 10 ft). Inside the right-of-way (RW-103, 1988 annexation).
+
+    This is in dispute, and isn't assigned to anyone yet:
+    • MP 2.400–2.410, 17–27 ft south of center (53 × 10 ft). RW-102 (County) and RW-103 (Town) both cover this ground.
+
+    Please tell us at 555-0100 when your crew can get to it. Take anything that would settle the dispute to the County Engineer, 555-0101.
+    """
+  expect tab.is_visible("Message copied.")
+}
+
+test "a neighbor isn't told that it's her job on a guess" {
+  tab = open_tab("/")
+  expect not copied_for(tab, "Okafor Farm").contains("your job")
+  answer(tab, "driveway", "yes")
+  expect copied_for(tab, "Okafor Farm").contains("your job")
+}
+
+test "a danger is the first thing in every message" {
+  tab = open_tab("/")
+  expect tab.texts(css(".letter"))
+      .count(letter => letter.starts_with("Danger to traffic isn't ruled out"))
+    == 4
+  answer(tab, "cutting under", "yes")
+  opening = "DANGER TO TRAFFIC. There is an undercut shoulder."
+  expect tab.texts(css(".letter")).count(letter => letter.starts_with(opening)) == 4
+}
+
+test "ground with no owner goes to the engineer alone" {
+  tab = open_tab("/")
+  tab.type("Road", "Heron Lake Road")
+  place(tab, "1.305", "1.31")
+  tab.type("Out to (feet)", "20")
+  expect tab.texts(css(".message h3")) == ["County Engineer"]
+}

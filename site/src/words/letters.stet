@@ -1,0 +1,78 @@
+// The message that goes to each party.
+import ../rules/damage { Damage }
+import ../rules/notices { Notice }
+import ../rules/parties { Party }
+import ../rules/portions { Portion }
+import ../rules/safety
+import ./english
+import ./hazards
+import ./places
+import ./reasons
+
+pub fn write(notice: Notice, found: Damage, shares: [Portion]) -> Text {
+  paragraphs = [
+    warning(found),
+    opening(notice.party, found),
+    listing("By the county's records, this is your job:", notice.assigned, found, shares),
+    listing(
+      "This is in dispute, and isn't assigned to anyone yet:",
+      notice.disputed,
+      found,
+      shares,
+    ),
+    request(notice),
+  ]
+  paragraphs.filter(paragraph => not paragraph.is_empty()).join("\n\n")
+}
+
+fn warning(found: Damage) -> Text {
+  advice = safety.advise(found)
+  match advice {
+    :secure(_, _) =>
+      "DANGER TO TRAFFIC. {hazards.reason(advice)} The site must be secured first, whoever owns it."
+    :secure_until_checked(_) =>
+      "Danger to traffic isn't ruled out yet, so the site must be secured first."
+    :no_danger => ""
+  }
+}
+
+fn opening(party: Party, found: Damage) -> Text {
+  what = found.work.title.lower_ascii()
+  place = "{found.road.title} at {places.along(found.area.along)}"
+  "{party.contact}: on {english.date(found.date)}, a county crew found a {what} on {place}."
+}
+
+fn listing(heading: Str, positions: [Int], found: Damage, shares: [Portion]) -> Text {
+  if positions.is_empty() { return "" }
+  lines = positions.map(at => {
+    portion = shares[at]
+    "• {places.in_full(found.road, portion.area)}. {reasons.why(portion.ruling)}"
+  })
+
+  "{heading}\n{lines.join("\n")}"
+}
+
+fn request(notice: Notice) -> Text {
+  if notice.party == :engineer {
+    return "Please check the site and the records, and rule on whose job this is."
+  }
+
+  var sentences = List<Text>()
+  if not notice.assigned.is_empty() { sentences.push(call_to_work(notice.party)) }
+  if not notice.disputed.is_empty() {
+    sentences.push(
+      "Take anything that would settle the dispute to the County Engineer, {Party.engineer.phone}."
+    )
+  }
+
+  sentences.join(" ")
+}
+
+fn call_to_work(party: Party) -> Text {
+  if party == :county { return "Please open a work order." }
+  if party.is_landowner {
+    return "Please call us at {Party.county.phone} before you start the work."
+  }
+
+  "Please tell us at {Party.county.phone} when your crew can get to it."
+}
