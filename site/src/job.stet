@@ -1,6 +1,7 @@
 // The job in hand. Only the form is stored, and everything else follows from it.
 import locale
 import time { Date }
+import widgets/toasts
 import ./county/book
 import ./county/examples { Example }
 import ./rules/damage { Answer, Damage, Question }
@@ -22,9 +23,24 @@ pub live shares: List<Portion> = if @found is some(found) {
 
 pub fn today() -> Date? { locale.local_date(Clock.now()) }
 
-pub fn fill_in(take changed: Entry) { @form = changed }
+pub fn fill_in(take changed: Entry) {
+  // Undo is withdrawn, since it would now throw this change away too.
+  swap_in.stop()
+  @form = changed
+}
+
+// Replaces several fields at once, with a chance to get them back.
+pub action swap_in(other: Entry, notice: Text) {
+  restart if running
+
+  before = copy @form
+  @form = other
+  if await toasts.show_with_button(notice, "Undo") { @form = before }
+}
 
 pub fn answer(question: Question, given: Answer) {
   about = @found else return
-  replies.note(edit @form.replies, about, question, given)
+  var answered = @form
+  replies.note(edit answered.replies, about, question, given)
+  fill_in(answered)
 }

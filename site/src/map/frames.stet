@@ -1,6 +1,6 @@
 // The ground that the map shows, and where things fall on it. Positions are in percent, so that
 // the map can be any size.
-import ../rules/ground { Area, Span }
+import ../rules/ground { Area, Foot, Span }
 import ../rules/mileposts { Milepost }
 import ../rules/roads { Road, max_offset }
 
@@ -35,6 +35,15 @@ pub fn Frame.place(self, area: Area) -> Rectangle {
   (left, right) = (percent(@shown.along, area.along.from), percent(@shown.along, area.along.to))
   (top, bottom) = (percent(@shown.across, area.across.from), percent(@shown.across, area.across.to))
   Rectangle { left, top, width: right - left, height: bottom - top }
+}
+
+// Returns the foot that lies at these fractions of the map's width and height, or the nearest one.
+pub fn Frame.foot_at(self, left: F64, top: F64) -> Foot {
+  Foot { along: partway(@shown.along, left), across: partway(@shown.across, top) }
+}
+
+fn partway(span: Span, fraction: F64) -> Int {
+  span.from + (fraction * F64(span.length())).floor().to_int_clamped(0, span.length() - 1)
 }
 
 // Returns a few round mileposts, none so near an edge that its label would be cut off.

@@ -1,9 +1,13 @@
 // The map of the site, with each portion of the damage in its party's color.
+import ../county/book
+import ../job
 import ../rules/damage { Damage }
+import ../rules/ground { Area, Foot }
 import ../rules/mileposts
 import ../rules/portions { Portion }
 import ../rules/roads { Road }
 import ../views/marks { Pin, tint }
+import ../words/places
 import ./frames { Frame }
 import ./patch { Patch }
 import ./scenery { Scenery }
@@ -16,19 +20,76 @@ pub view SiteMap(road: Road, found: Damage?, shares: List<Portion>) {
   }
 
   <figure>
-    <div
-      class="map"
-      role="img"
-      aria-label="Map of {road.title}. Its numbered portions are listed below."
-    >
-      <Scenery road={road} frame={@frame}/>
-      <Portions frame={@frame} shares={shares}/>
-    </div>
+    <DrawingBoard road={road} frame={@frame} shares={shares}/>
     <Ruler frame={@frame}/>
     <figcaption class="note">
-      "The {road.left} side is at the top. Length and width are drawn to different scales."
+      "Drag on the map to mark the damage. The {road.left} side is at the top, and the road's width has its own scale."
     </figcaption>
   </figure>
+}
+
+// A press that moves fewer pixels than this is a click, and marks nothing.
+const least_drag = 6.0
+
+data Press { pointer: Int, x: F64, y: F64, foot: Foot }
+
+// The form changes only when a drag ends, so one that's interrupted leaves it as it was.
+view DrawingBoard(road: Road, frame: Frame, shares: List<Portion>) {
+  var press: Press? = none
+  var sketch: Area? = none
+
+  fn foot_under(event: PointerEvent) -> Foot {
+    frame.foot_at(event.x / event.width, event.y / event.height)
+  }
+
+  fn begin(event: PointerEvent) {
+    if event.button != 0 { return }
+    @press = Press { pointer: event.id, x: event.x, y: event.y, foot: foot_under(event) }
+    @sketch = none
+  }
+
+  fn follow(event: PointerEvent) {
+    start = @press else return
+    has_moved = (event.x - start.x).abs() + (event.y - start.y).abs() >= least_drag
+    if event.id == start.pointer and has_moved {
+      @sketch = Area.between(start.foot, foot_under(event))
+    }
+  }
+
+  fn finish() {
+    if @sketch is some(area) {
+      job.swap_in(job.form.placed_at(area), "Damage marked from the map.")
+    }
+
+    abandon()
+  }
+
+  fn abandon() { (@press, @sketch) = (none, none) }
+
+  task abandon_at_escape {
+    run while @press is not none
+
+    await Window.wait_for_key("Escape")
+    abandon()
+  }
+
+  <div
+    class="map"
+    role="img"
+    aria-label="Map of {road.title}. Its numbered portions are listed below."
+    on.pointerdown={begin(event)}
+    on.pointermove={follow(event)}
+    on.pointerup={finish()}
+    on.pointercancel={abandon()}
+  >
+    <Scenery road={road} frame={frame}/>
+    if @sketch is some(area) and job.form.placed_at(area).read() is :ready(sketched) {
+      <Portions frame={frame} shares={portions.divide(book.all, sketched)}/>
+      <span class="readout">{places.in_full(road, sketched.area)}</span>
+    } else {
+      <Portions frame={frame} shares={shares}/>
+    }
+  </div>
 }
 
 view Portions(frame: Frame, shares: [Portion]) {

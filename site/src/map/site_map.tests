@@ -1,4 +1,5 @@
 import test_tabs { BrowserTab, css, open_tab }
+import ../driving { responsible }
 
 with test_tabs
 
@@ -35,4 +36,56 @@ test "without a place, the map shows the whole road and no damage" {
   tab.type("From milepost", "")
   expect tab.count(css(".portion")) == 0
   expect tab.texts(css(".ruler span")) == ["1.000", "2.000", "3.000"]
+}
+
+// The map's corner is at foot 12,276 of the road, 60 feet north of the centerline.
+fn point_at_foot(tab: BrowserTab, along: Int, across: Int) {
+  map = tab.bounding_box(css(".map"))
+  x = (F64(along - 12_276) + 0.5) / 633.0 * map.width
+  tab.point_at(css(".map"), x, (F64(across + 60) + 0.5) / 120.0 * map.height)
+}
+
+fn start_dragging(tab: BrowserTab) {
+  point_at_foot(tab, 12_513, -21)
+  tab.pointer_down()
+  point_at_foot(tab, 12_408, -40)
+}
+
+fn fields(tab: BrowserTab) -> List<Text> {
+  ["From milepost", "To milepost", "Feet from center", "Out to (feet)"].map(
+    label => tab.value(label)
+  )
+}
+
+const untouched: List<Text> = ["2.34", "2.43", "17", "27"]
+
+test "a drag fills in the form, and can be undone" {
+  tab = open_tab("/")
+  start_dragging(tab)
+  expect tab.texts(css(".readout")) == ["MP 2.350–2.370, 20–40 ft north of center (106 × 20 ft)"]
+  tab.pointer_up()
+  expect fields(tab) == ["2.350", "2.370", "20", "40"]
+  expect responsible(tab) == ["Baptiste Orchard", "Harlow County Highways"]
+  tab.click("Undo")
+  expect fields(tab) == untouched
+}
+
+test "a click marks nothing, and nor does a drag that's ended by Escape" {
+  tab = open_tab("/")
+  tab.click(css(".map"))
+  start_dragging(tab)
+  tab.press("escape")
+  expect tab.count(css(".readout")) == 0
+  tab.pointer_up()
+  expect fields(tab) == untouched
+}
+
+test "a touch that's interrupted marks nothing" {
+  tab = open_tab("/")
+  tab.finger_down(css(".map"), 100.0, 100.0)
+  tab.finger_move(css(".map"), 200.0, 110.0)
+  expect tab.count(css(".readout")) == 1
+  tab.cancel_touch()
+  expect tab.count(css(".readout")) == 0
+  expect fields(tab) == untouched
 }

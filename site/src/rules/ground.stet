@@ -32,6 +32,14 @@ pub fn Span.contains(self, other: Span) -> Bool { @from <= other.from and other.
 
 pub data Area { along: Span, across: Span }
 
+// Returns the smallest area that has both feet.
+pub fn Area.between(one: Foot, other: Foot) -> Area {
+  Area {
+    along: Span { from: min(one.along, other.along), to: max(one.along, other.along) + 1 },
+    across: Span { from: min(one.across, other.across), to: max(one.across, other.across) + 1 },
+  }
+}
+
 pub fn Area.has(self, foot: Foot) -> Bool { @along.has(foot.along) and @across.has(foot.across) }
 
 pub fn Area.overlaps(self, other: Area) -> Bool {
