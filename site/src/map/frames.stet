@@ -13,7 +13,7 @@ pub data Frame { shown: Area }
 pub data Rectangle { left: F64, top: F64, width: F64, height: F64 }
 
 pub fn whole(road: Road) -> Frame {
-  along = Span { from: 0, to: road.feet() }
+  along = road.end_to_end()
   Frame { shown: Area { along, across: Span { from: -least_reach, to: least_reach } } }
 }
 

@@ -1,4 +1,4 @@
-import ../rules/ground { Area }
+import ../rules/ground { Area, Span }
 import ./frames { Frame }
 
 // A box over as much of some ground as is in the frame.
@@ -17,4 +17,16 @@ pub view Patch(frame: Frame, area: Area, children: view(), ...div) {
       children()
     </div>
   }
+}
+
+// A bar for part of a length of road, in a box that stands for the whole.
+pub view Bar(whole: Span, part: Span, ...div) {
+  live left = frames.percent(whole, part.from)
+
+  <div
+    style.position="absolute"
+    style.left="{@left}%"
+    style.width="{frames.percent(whole, part.to) - @left}%"
+    ...
+  ></div>
 }

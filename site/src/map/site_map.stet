@@ -9,6 +9,7 @@ import ../rules/roads { Road }
 import ../views/marks { Pin, tint }
 import ../words/places
 import ./frames { Frame }
+import ./locator { Locator }
 import ./patch { Patch }
 import ./scenery { Scenery }
 
@@ -22,8 +23,9 @@ pub view SiteMap(road: Road, found: Damage?, shares: List<Portion>) {
   <figure>
     <DrawingBoard road={road} frame={@frame} shares={shares}/>
     <Ruler frame={@frame}/>
+    if found is some(known) { <Locator found={known}/> }
     <figcaption class="note">
-      "Drag on the map to mark the damage. The {road.left} side is at the top, and the road's width has its own scale."
+      "Drag on the map to mark the damage, or slide it along the road. The {road.left} side is at the top."
     </figcaption>
   </figure>
 }

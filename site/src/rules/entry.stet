@@ -122,3 +122,11 @@ pub fn Entry.placed_at(self, area: Area) -> Entry {
     second_offset: "{second}",
   }
 }
+
+// Moves the damage to begin at a milepost, or as near it as the end of the road allows.
+pub fn Entry.slid_to(self, start: Milepost) -> Entry {
+  along = @along() catch _ { return self }
+  length = mileposts.from_feet(along.to) - mileposts.from_feet(along.from)
+  from = start.clamp(0.0, @road.end - length)
+  Entry { ..self, from: "{from}", to: "{from + length}" }
+}

@@ -14,6 +14,8 @@ pub table Road | title: Str        | end: Milepost | left: Str | right: Str | la
 
 pub fn Road.feet(self) -> Int { mileposts.to_feet(@end) }
 
+pub fn Road.end_to_end(self) -> Span { Span { from: 0, to: @feet() } }
+
 // The lanes and both shoulders.
 pub fn Road.roadway(self) -> Span { Span { from: -@shoulder, to: @shoulder } }
 

@@ -1,0 +1,13 @@
+import test_tabs { open_tab }
+import ../driving { responsible }
+
+test "the slider keeps the damage's length, and stops at the road's end" with test_tabs {
+  tab = open_tab("/")
+  expect tab.value("Slide along the road") == "2340"
+  tab.type("Slide along the road", "1000")
+  expect (tab.value("From milepost"), tab.value("To milepost")) == ("1.000", "1.090")
+  expect responsible(tab) == ["Harlow County Highways"]
+  tab.type("Slide along the road", "3600")
+  expect (tab.value("From milepost"), tab.value("To milepost")) == ("3.510", "3.600")
+  expect responsible(tab) == ["Town of Alder"]
+}
