@@ -5,6 +5,7 @@ import ./map/site_map { SiteMap }
 import ./views/messages { Messages }
 import ./views/questions { Questions }
 import ./views/report { Report }
+import ./views/starts { Starts }
 import ./views/verdicts { Verdicts }
 import ./views/warning { Warning }
 
@@ -16,6 +17,7 @@ view Page() {
     <p>"A road crew's guide to made-up Harlow County"</p>
   </header>
   <main>
+    <Starts/>
     <div class="desk">
       <div class="asking">
         <Report/>

@@ -1,5 +1,5 @@
 import test_tabs { css, open_tab }
-import ./driving { place, responsible }
+import ./driving { answer, place, responsible }
 
 with test_tabs
 
@@ -60,4 +60,20 @@ test "a milepost that's off the road gets a correction, and no stale answer" {
   expect responsible(tab) == []
   tab.type("To milepost", "")
   expect tab.texts(css(".verdicts b")) == ["MP 2.340 · 1 × 10 ft"]
+}
+
+test "a job and its answers outlast a reload, but another tab has its own" {
+  tab = open_tab("/")
+  place(tab, "2.356", "2.36")
+  answer(tab, "driveway", "yes")
+  tab.reload()
+  expect responsible(tab) == ["Okafor Farm"]
+  expect open_tab("/").value("From milepost") == "2.34"
+}
+
+test "the page works when nothing can be saved" {
+  tab = open_tab("/")
+  tab.set_storage_full(true)
+  place(tab, "3", "3.1")
+  expect responsible(tab) == ["Town of Alder"]
 }

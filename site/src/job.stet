@@ -1,5 +1,6 @@
 // The job in hand. Only the form is stored, and everything else follows from it.
 import locale
+import storage
 import time { Date }
 import widgets/toasts
 import ./county/book
@@ -9,7 +10,11 @@ import ./rules/entry { Entry, Problem }
 import ./rules/portions { Portion }
 import ./rules/replies
 
-pub var form = Example.town_line.entry(today())
+var opened_on = today()
+
+// Each tab keeps its own job, so that tomorrow's visit doesn't begin with today's date and answers.
+live saved = storage.slot("job", Example.town_line.entry(@opened_on), area: :session)
+pub live form = @saved.value
 
 live reading = @form.read()
 pub live found: Damage? = if @reading is :ready(ready) { ready } else { none }
@@ -25,17 +30,21 @@ pub fn today() -> Date? { locale.local_date(Clock.now()) }
 
 pub fn fill_in(take changed: Entry) {
   // Undo is withdrawn, since it would now throw this change away too.
-  swap_in.stop()
-  @form = changed
+  offer_undo.stop()
+  @saved.set(changed)
 }
 
 // Replaces several fields at once, with a chance to get them back.
-pub action swap_in(other: Entry, notice: Text) {
+pub fn swap_in(take other: Entry, notice: Str) {
+  if other == @form { return }
+  offer_undo(@form, notice)
+  @saved.set(other)
+}
+
+action offer_undo(before: Entry, notice: Text) {
   restart if running
 
-  before = copy @form
-  @form = other
-  if await toasts.show_with_button(notice, "Undo") { @form = before }
+  if await toasts.show_with_button(notice, "Undo") { @saved.set(before) }
 }
 
 pub fn answer(question: Question, given: Answer) {

@@ -1,4 +1,5 @@
 // The form as the foreman has filled it in, and how that's read as damage.
+import json { Json }
 import time { Date }
 import ./damage { Damage, Work }
 import ./ground { Area, Side, Span }
@@ -19,6 +20,8 @@ pub data Entry {
   date: Date?,
   replies: List<Reply> = [],
 }
+
+pub Entry is Json
 
 pub type Field = from | to | first_offset | second_offset | date
 
