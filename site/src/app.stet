@@ -2,6 +2,7 @@ import site
 import widgets/toasts
 import ./job
 import ./map/site_map { SiteMap }
+import ./views/layers { Layers }
 import ./views/messages { Messages }
 import ./views/questions { Questions }
 import ./views/report { Report }
@@ -33,7 +34,10 @@ view Page() {
           }
           if job.problem is some(problem) { <p class="empty">"No answer yet. {problem.advice}"</p> }
         </section>
-        if job.found is some(found) { <Messages found={found} shares={job.shares}/> }
+        if job.found is some(found) {
+          <Messages found={found} shares={job.shares}/>
+          <Layers found={found} shares={job.shares}/>
+        }
       </div>
     </div>
   </main>

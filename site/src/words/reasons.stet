@@ -13,6 +13,11 @@ pub fn work(record: Record) -> Text {
   english.list(record.work.map(kind => "{kind.plural}"))
 }
 
+pub fn side(record: Record) -> Text {
+  name = record.road.side_name(record.side)
+  if record.side == :both { name } else { "the {name}" }
+}
+
 fn season(days: Season) -> Text {
   "{english.month_day(days.first)} to {english.month_day(days.last)}"
 }
