@@ -115,4 +115,5 @@ main { max-width: 84rem; margin-inline: auto; padding: 1rem clamp(0.5rem, 2vw, 1
   .desk { grid-template-columns: minmax(0, 1fr) }
   .asking, .telling { display: contents }
   .safety { order: -1 }
+  .seasons { order: 1 }
 }

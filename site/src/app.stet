@@ -6,6 +6,7 @@ import ./views/layers { Layers }
 import ./views/messages { Messages }
 import ./views/questions { Questions }
 import ./views/report { Report }
+import ./views/seasons { Seasons }
 import ./views/starts { Starts }
 import ./views/verdicts { Verdicts }
 import ./views/warning { Warning }
@@ -22,7 +23,10 @@ view Page() {
     <div class="desk">
       <div class="asking">
         <Report/>
-        if job.found is some(found) { <Questions found={found}/> }
+        if job.found is some(found) {
+          <Questions found={found}/>
+          <Seasons found={found}/>
+        }
       </div>
       <div class="telling">
         <Warning found={job.found}/>

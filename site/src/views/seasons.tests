@@ -1,0 +1,23 @@
+import test_tabs { css, open_tab }
+import ../driving { responsible }
+
+with test_tabs
+
+test "the field drain falls into dispute each spring" {
+  tab = open_tab("/")
+  tab.click("Field drain washout")
+  expect tab.texts(css(".turn b")) == ["Apr 1, 2027", "Jul 1, 2027"]
+  expect tab.texts(css(".turn .note")) == [
+    "AG-15, Spring tile flushing (Yoder) starts to apply.",
+    "AG-15, Spring tile flushing (Yoder) no longer applies.",
+  ]
+  tab.click("See it on Apr 1, 2027")
+  expect tab.value("Date found") == "2027-04-01"
+  expect responsible(tab)[1] == "Disputed: Drainage or Yoder"
+}
+
+test "the page says so when the date makes no difference" {
+  tab = open_tab("/")
+  tab.click("Camp gate pipe")
+  expect tab.is_visible("It stays the same for at least a year from Mar 1, 2027.")
+}
