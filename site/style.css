@@ -41,6 +41,10 @@ main { max-width: 84rem; margin-inline: auto; padding: 1rem clamp(0.5rem, 2vw, 1
   background: var(--sign-green);
 }
 .masthead p { flex: 1 1 14rem; margin: 0; font-size: 0.9rem }
+.masthead [role=tablist] { border: 0; box-shadow: none }
+.masthead [role=tab] { font-weight: 600; color: inherit }
+.masthead [role=tab][aria-selected=true] { border-color: #fff; color: #fff }
+main > [role=tabpanel] { margin: 0; padding: 0 }
 
 .desk { display: grid; grid-template-columns: 23.5rem minmax(0, 1fr); gap: 1rem; align-items: start }
 .asking, .telling { display: grid; grid-template-columns: minmax(0, 1fr); gap: 1rem }

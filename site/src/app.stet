@@ -1,49 +1,48 @@
 import site
+import widgets/tabs
 import widgets/toasts
+import ./county/examples
 import ./job
-import ./map/site_map { SiteMap }
-import ./views/layers { Layers }
-import ./views/messages { Messages }
-import ./views/questions { Questions }
-import ./views/report { Report }
-import ./views/seasons { Seasons }
-import ./views/starts { Starts }
-import ./views/verdicts { Verdicts }
-import ./views/warning { Warning }
+import ./rules/records { Record }
+import ./views/desk { Desk }
+import ./views/record_book { RecordBook }
 
 const config = site.Config { base: "./" }
 
+table Screen  | title: Str {
+  desk        | "Settle a job"
+  record_book | "Record book"
+}
+
+var screen = Screen.desk
+
+fn try_out(record: Record) {
+  job.swap_in(examples.on_record(record, job.today()), "Damage placed on {record.id}.")
+  @screen = :desk
+  Window.scroll_into_view("top")
+}
+
 view Page() {
-  <header class="masthead">
+  <header class="masthead" id="top">
     <h1>"Whose Job Is This Ditch"</h1>
     <p>"A road crew's guide to made-up Harlow County"</p>
+    <tabs.Tabs
+      id="screens"
+      aria-label="Screens"
+      items={Screen.all}
+      selected={@screen}
+      on.select={@screen = value}
+    >
+      view label(choice) { {choice.title} }
+    </tabs.Tabs>
   </header>
   <main>
-    <Starts/>
-    <div class="desk">
-      <div class="asking">
-        <Report/>
-        if job.found is some(found) {
-          <Questions found={found}/>
-          <Seasons found={found}/>
-        }
-      </div>
-      <div class="telling">
-        <Warning found={job.found}/>
-        <section class="panel" aria-labelledby="answer-title">
-          <h2 id="answer-title">"Whose job it is"</h2>
-          <SiteMap road={job.form.road} found={job.found} shares={job.shares}/>
-          if job.found is some(found) {
-            <Verdicts found={found} shares={job.shares}/>
-          }
-          if job.problem is some(problem) { <p class="empty">"No answer yet. {problem.advice}"</p> }
-        </section>
-        if job.found is some(found) {
-          <Messages found={found} shares={job.shares}/>
-          <Layers found={found} shares={job.shares}/>
-        }
-      </div>
-    </div>
+    <tabs.Panel id="screens">
+      match @screen {
+        :desk => <Desk/>
+        :record_book => <RecordBook on.pick={try_out(value)}/>
+      }
+    </tabs.Panel>
   </main>
   <toasts.ToastList/>
 }

@@ -3,6 +3,7 @@ import time { Date }
 import ../rules/damage { Work }
 import ../rules/entry { Entry }
 import ../rules/ground { Side }
+import ../rules/records { Record }
 import ../rules/roads { Road }
 
 pub table Example | title: Str {
@@ -38,4 +39,11 @@ fn call(work: Work, road: Road, mileposts: (Str, Str), side: Side, offsets: (Int
     second_offset: "{offsets.1}",
     date: none,
   }
+}
+
+// Makes up some damage at the start of a record's ground, of a kind that the record covers.
+pub fn on_record(record: Record, date: Date?) -> Entry {
+  var area = copy record.areas()[0]
+  area.along.to = min(area.along.to, area.along.from + 100)
+  Entry { work: record.work[0], road: record.road, date }.placed_at(area)
 }
