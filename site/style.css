@@ -10,6 +10,7 @@
   --radius: 6px;
   --paper: light-dark(#efece3, #151613);
   --sign-green: #0b6b45;
+  --cone-orange: #ff9440;
   --asphalt: #2b2d30;
   --road-yellow: #f7c531;
   --dispute-text: light-dark(#b3261e, #ff9c92);
@@ -114,10 +115,9 @@ main > [role=tabpanel] { margin: 0; padding: 0 }
 }
 .pin.tint-disputed { border-radius: 3px }
 
-/* In one column, the safety advice still comes first. */
+/* In one column, the safety advice lies between the questions and the answer. */
 @media (width < 60rem) {
   .desk { grid-template-columns: minmax(0, 1fr) }
   .asking, .telling { display: contents }
-  .safety { order: -1 }
   .seasons { order: 1 }
 }

@@ -64,3 +64,14 @@ test "ground with no owner goes to the engineer alone" {
   tab.type("Out to (feet)", "20")
   expect tab.texts(css(".message h3")) == ["County Engineer"]
 }
+
+test "a landowner is never sent to a tree in the wires without a warning" {
+  tab = open_tab("/")
+  tab.click("Oak across the road")
+  letter = css(".tint-baptiste .letter")
+  expect tab.has_text(letter, "Keep away from the tree until")
+  answer(tab, "wires", "yes")
+  expect tab.has_text(letter, "KEEP AWAY from every part of the tree")
+  answer(tab, "wires", "no")
+  expect tab.has_text(letter, "your job") and not tab.has_text(letter, "wires")
+}

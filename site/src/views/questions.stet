@@ -36,5 +36,9 @@ view Ask(number: Int, question: Question, given: Answer) {
         </label>
       }
     </div>
+    // The full advice may have been scrolled out of sight.
+    if question is :hazard(hazard) and given == :yes {
+      <div class="precaution"><b>"Secure the site first. "</b>{hazards.precaution(hazard)}</div>
+    }
   </div>
 }

@@ -7,7 +7,7 @@
   color: #1b1b1b;
   background: #ffdf6e;
 }
-.urgent { background: #ff9440 }
+.urgent { background: var(--cone-orange) }
 .calm { color: var(--foreground); background: light-dark(#d9ebdc, #17301f) }
 
 .sign { display: grid; place-items: center; width: 2.4rem; height: 2.4rem; margin: 0.4rem; border: 2px solid; border-radius: 5px; rotate: 45deg }

@@ -39,3 +39,13 @@ test "a half-filled form still gets a warning" {
   tab.type("From milepost", "")
   expect safety_headline(tab) == "secure the site until you've checked it"
 }
+
+test "on a phone, the advice shows under the answer that calls for it, and above whose job it is" {
+  tab = open_tab("/")
+  tab.resize(390, 800)
+  answer(tab, "cutting under", "yes")
+  expect tab.texts(css(".precaution"))
+    == ["Secure the site first. Barricade the edge, and keep trucks off it, your own included."]
+  top_of = [".questions", ".safety", ".map"].map(part => tab.bounding_box(css(part)).y)
+  expect top_of[0] < top_of[1] < top_of[2]
+}

@@ -23,7 +23,7 @@ table name(hazard: Hazard) -> Str {
   :other    => "some other danger to traffic"
 }
 
-fn precaution(hazard: Hazard) -> Text {
+pub fn precaution(hazard: Hazard) -> Text {
   match hazard {
     :wires => "Treat every wire as live. Keep everyone 35 ft back, and call 911 and the co-op at {Party.electric.phone}."
     :overhang => "Close whatever it could fall on, and let nobody stand beneath it."

@@ -12,6 +12,7 @@ import ./reasons
 pub fn write(notice: Notice, found: Damage, shares: [Portion]) -> Text {
   paragraphs = [
     warning(found),
+    wire_warning(found),
     opening(notice.party, found),
     listing("By the county's records, this is your job:", notice.assigned, found, shares),
     listing(
@@ -33,6 +34,17 @@ fn warning(found: Damage) -> Text {
     :secure_until_checked(_) =>
       "Danger to traffic isn't ruled out yet, so the site must be secured first."
     :no_danger => ""
+  }
+}
+
+// A live wire makes the whole tree deadly, including the portions that are someone else's job.
+fn wire_warning(found: Damage) -> Text {
+  match found.answer(:hazard(:wires)) {
+    :yes =>
+      "KEEP AWAY from every part of the tree until the electric co-op says the wires are dead."
+    :unsure if found.work == :tree =>
+      "Keep away from the tree until it's known to be clear of wires."
+    else => ""
   }
 }
 
