@@ -13,7 +13,6 @@
   --cone-orange: #ff9440;
   --asphalt: #2b2d30;
   --road-yellow: #f7c531;
-  --dispute-text: light-dark(#b3261e, #ff9c92);
 }
 
 body { background: var(--paper) }
@@ -21,6 +20,7 @@ main { max-width: 84rem; margin-inline: auto; padding: 1rem clamp(0.5rem, 2vw, 1
 
 /* The masthead is a stretch of road with a guide sign on it. */
 .masthead {
+  --foreground: #fff;
   display: flex;
   flex-wrap: wrap;
   align-items: center;
@@ -44,13 +44,17 @@ main { max-width: 84rem; margin-inline: auto; padding: 1rem clamp(0.5rem, 2vw, 1
 .masthead p { flex: 1 1 14rem; margin: 0; font-size: 0.9rem }
 .masthead [role=tablist] { border: 0; box-shadow: none }
 .masthead [role=tab] { font-weight: 600; color: inherit }
-.masthead [role=tab][aria-selected=true] { border-color: #fff; color: #fff }
+.masthead [role=tab][aria-selected=true] { color: #fff }
 main > [role=tabpanel] { margin: 0; padding: 0 }
 
 .desk { display: grid; grid-template-columns: 23.5rem minmax(0, 1fr); gap: 1rem; align-items: start }
 .asking, .telling { display: grid; grid-template-columns: minmax(0, 1fr); gap: 1rem }
+.messages, .layers { grid-column: 1 / -1 }
+.answer > header { display: flex; flex-wrap: wrap; align-items: baseline; gap: 0 0.75rem }
+.answer > header p { flex: 1 1 14rem; margin: 0 }
 
 .panel {
+  --background: var(--card);
   display: grid;
   grid-template-columns: minmax(0, 1fr);
   gap: 0.75rem;
@@ -61,6 +65,7 @@ main > [role=tabpanel] { margin: 0; padding: 0 }
 }
 .panel h2 { margin: 0; font-size: 1.35rem; font-weight: 700; letter-spacing: 0 }
 .panel > p { margin: 0 }
+.panel table { font-size: 0.875rem }
 .note { font-size: 0.875rem; color: var(--muted-foreground) }
 
 /* These are radio buttons, made large enough for a gloved thumb. */
@@ -118,6 +123,11 @@ main > [role=tabpanel] { margin: 0; padding: 0 }
 /* In one column, the safety advice lies between the questions and the answer. */
 @media (width < 60rem) {
   .desk { grid-template-columns: minmax(0, 1fr) }
-  .asking, .telling { display: contents }
-  .seasons { order: 1 }
+}
+
+@media print {
+  body { background: none; print-color-adjust: exact }
+  .desk, .telling { display: block }
+  .desk section { margin-bottom: 1rem }
+  main .starts, main .locator, .asking, .masthead [role=tablist], button, figcaption { display: none !important }
 }

@@ -77,3 +77,30 @@ test "the page works when nothing can be saved" {
   place(tab, "3", "3.1")
   expect responsible(tab) == ["Town of Alder"]
 }
+
+test "the answer says which date it's for, even while that is being retyped" {
+  tab = open_tab("/")
+  tab.press_in("Date found", "backspace")
+  expect tab.is_visible("Washed-out ditch on Mill Creek Road, Mar 1, 2027")
+  tab.press("0")
+  tab.press("7")
+  expect tab.is_visible("Washed-out ditch on Mill Creek Road, Jul 1, 2027")
+  tab.type("Date found", "")
+  expect tab.texts(css(".correction")) == ["Enter the date it was found."]
+  expect responsible(tab) == []
+}
+
+test "both screens fit a phone, even with damage along the whole road" {
+  tab = open_tab("/")
+  tab.resize(360, 740)
+  place(tab, "0", "3.6")
+  tab.click("both sides")
+  expect not tab.overflows_horizontally(css("html"))
+  tab.click("Record book")
+  expect not tab.overflows_horizontally(css("html"))
+}
+
+test "clicking and typing at random breaks nothing" {
+  set_time_limit(120s)
+  open_tab("/").run_random_steps(80)
+}

@@ -9,7 +9,7 @@ pub view Locator(found: Damage) {
   live start = mileposts.from_feet(found.area.along.from)
 
   <div class="locator">
-    <span class="note">"MP 0"</span>
+    <span class="note">"Slide along"</span>
     <div class="line">
       for record in book.all if record.road == found.road and record.kind != :deed {
         <Bar
@@ -28,6 +28,6 @@ pub view Locator(found: Damage) {
         on.input={job.fill_in(job.form.slid_to(Milepost.units(value)))}
       />
     </div>
-    <span class="note">"{found.road.end}"</span>
+    <span class="note">"MP {found.road.end}"</span>
   </div>
 }

@@ -32,6 +32,7 @@
 .right_of_way { font-size: 0.75rem; background: color-mix(in srgb, var(--tint) 12%, light-dark(#f0f4dc, #2c3227)) }
 .right_of_way.left { border-top: 2px dashed var(--tint) }
 .right_of_way.right { border-bottom: 2px dashed var(--tint) }
+.right_of_way.runs-off { border: 0 }
 
 .ditches { border-block: 5px solid var(--water) }
 .shoulders { background: var(--gravel) }

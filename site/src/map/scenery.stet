@@ -36,6 +36,7 @@ view Holding(record: Record, frame: Frame) {
       frame={frame}
       area={area}
       class="holding {record.kind.name} {area.side().name} tint-{record.party.name}"
+      class.runs-off={not frame.shown.across.contains(area.across)}
     >
       <span>
         if record.kind == :deed {

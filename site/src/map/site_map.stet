@@ -25,7 +25,7 @@ pub view SiteMap(road: Road, found: Damage?, shares: List<Portion>) {
     <Ruler frame={@frame}/>
     if found is some(known) { <Locator found={known}/> }
     <figcaption class="note">
-      "Drag on the map to mark the damage, or slide it along the road. The {road.left} side is at the top."
+      "Drag on the map to mark the damage. The {road.left} side is at the top, and dashed lines mark the right-of-way."
     </figcaption>
   </figure>
 }

@@ -56,8 +56,6 @@ pub fn Area.contains(self, other: Area) -> Bool {
   @along.contains(other.along) and @across.contains(other.across)
 }
 
-pub fn Area.square_feet(self) -> Int { @along.length() * @across.length() }
-
 pub fn Area.side(self) -> Side {
   if @across.to <= 0 { :left } else if @across.from >= 0 { :right } else { :both }
 }

@@ -1,6 +1,8 @@
 // The screen where a job is settled, with the questions on one side and the answers on the other.
+import icons { Icon }
 import ../job
 import ../map/site_map { SiteMap }
+import ../words/english
 import ./layers { Layers }
 import ./messages { Messages }
 import ./questions { Questions }
@@ -15,25 +17,33 @@ pub view Desk() {
   <div class="desk">
     <div class="asking">
       <Report/>
-      if job.found is some(found) {
-        <Questions found={found}/>
-        <Seasons found={found}/>
-      }
+      if job.found is some(found) { <Questions found={found}/> }
     </div>
     <div class="telling">
       <Warning found={job.found}/>
-      <section class="panel" aria-labelledby="answer-title">
-        <h2 id="answer-title">"Whose job it is"</h2>
-        <SiteMap road={job.form.road} found={job.found} shares={job.shares}/>
-        if job.found is some(found) {
-          <Verdicts found={found} shares={job.shares}/>
-        }
-        if job.problem is some(problem) { <p class="empty">"No answer yet. {problem.advice}"</p> }
-      </section>
-      if job.found is some(found) {
-        <Messages found={found} shares={job.shares}/>
-        <Layers found={found} shares={job.shares}/>
-      }
+      <Answer/>
+      if job.found is some(found) { <Seasons found={found}/> }
     </div>
+    if job.found is some(found) {
+      <Messages found={found} shares={job.shares}/>
+      <Layers found={found} shares={job.shares}/>
+    }
   </div>
+}
+
+view Answer() {
+  <section class="panel answer" aria-labelledby="answer-title">
+    <header>
+      <h2 id="answer-title">"Whose job it is"</h2>
+      if job.found is some(found) {
+        <p class="note">"{found.work.title} on {found.road.title}, {english.date(found.date)}"</p>
+        <button class="small wide-only" on.click={Window.print()}>
+          <Icon name={icons.printer}/>"Print"
+        </button>
+      }
+    </header>
+    <SiteMap road={job.form.road} found={job.found} shares={job.shares}/>
+    if job.found is some(found) { <Verdicts found={found} shares={job.shares}/> }
+    if job.problem is some(problem) { <p class="empty">"No answer yet. {problem.advice}"</p> }
+  </section>
 }

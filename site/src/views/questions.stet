@@ -12,7 +12,7 @@ table label(answer: Answer) -> Str {
 }
 
 pub view Questions(found: Damage) {
-  <section class="panel questions" id="questions" aria-labelledby="questions-title">
+  <section class="panel questions" aria-labelledby="questions-title">
     <h2 id="questions-title">"What does it touch?"</h2>
     for at, question in follow_ups.questions(book.all, found) key hazards.ask(question) {
       <Ask number={at} question={question} given={found.answer(question)}/>

@@ -13,6 +13,8 @@ test "the driveway's portion follows the answer about the driveway" {
   expect tab.texts(css(".verdicts b"))[0] == "MP 2.340–2.380 · 211 × 10 ft"
   answer(tab, "Okafor driveway", "unsure")
   expect responsible(tab)[1] == "Disputed: County or Okafor"
+  expect tab.texts(css(".why"))[1]
+    .starts_with("It isn't known yet whether this touches the Okafor driveway.")
 }
 
 test "the other side asks about its own driveway, and borrows no answer" {

@@ -47,8 +47,17 @@ pub fn why(decision: Ruling) -> Text {
     :disputed(:no_record) => "No right-of-way or deed covers this ground."
     :disputed(:conflict) =>
       "{english.list(rivals)} {if rivals.size == 2 { "both" } else { "all" }} cover this ground."
-    :disputed(:unanswered) => "It's {rivals.join(" or ")}, once it's known what the damage touches."
+    :disputed(:unanswered) => "It isn't known yet whether this touches {open_questions(decision)}. That decides between {english.list(rivals)}."
   }
+}
+
+fn open_questions(decision: Ruling) -> Text {
+  things = decision.basis.filter_map(record => record.only_if).map(question => match question {
+    :driveway(holder) => "the {holder.short} driveway"
+    :hazard(_) => "the wires"
+  })
+
+  things.join(" or ")
 }
 
 fn grounds(record: Record) -> Text {
