@@ -47,7 +47,12 @@ main { max-width: 84rem; margin-inline: auto; padding: 1rem clamp(0.5rem, 2vw, 1
 .masthead [role=tab][aria-selected=true] { color: #fff }
 main > [role=tabpanel] { margin: 0; padding: 0 }
 
-.desk { display: grid; grid-template-columns: 23.5rem minmax(0, 1fr); gap: 1rem; align-items: start }
+.desk {
+  display: grid;
+  grid-template-columns: 23.5rem minmax(0, 1fr);
+  gap: 1rem;
+  align-items: start;
+}
 .asking, .telling { display: grid; grid-template-columns: minmax(0, 1fr); gap: 1rem }
 .messages, .layers { grid-column: 1 / -1 }
 .answer > header { display: flex; flex-wrap: wrap; align-items: baseline; gap: 0 0.75rem }
@@ -85,9 +90,21 @@ main > [role=tabpanel] { margin: 0; padding: 0 }
   font-weight: 600;
   line-height: 1.1;
 }
-.choices input { position: absolute; inset: 0; width: 100%; height: 100%; margin: 0; opacity: 0; cursor: pointer }
+.choices input {
+  position: absolute;
+  inset: 0;
+  width: 100%;
+  height: 100%;
+  margin: 0;
+  opacity: 0;
+  cursor: pointer;
+}
 .choices label:hover { background: var(--muted) }
-.choices label:has(:checked) { border-color: var(--primary); color: var(--primary-foreground); background: var(--primary) }
+.choices label:has(:checked) {
+  border-color: var(--primary);
+  color: var(--primary-foreground);
+  background: var(--primary);
+}
 .choices label:has(:focus-visible) { outline: 2px solid var(--ring); outline-offset: 2px }
 
 .tint-county { --tint: #1f66c1 }
@@ -129,5 +146,7 @@ main > [role=tabpanel] { margin: 0; padding: 0 }
   body { background: none; print-color-adjust: exact }
   .desk, .telling { display: block }
   .desk section { margin-bottom: 1rem }
-  main .starts, main .locator, .asking, .masthead [role=tablist], button, figcaption { display: none !important }
+  main .starts, main .locator, .asking, .masthead [role=tablist], button, figcaption {
+    display: none !important;
+  }
 }

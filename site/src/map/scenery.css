@@ -14,7 +14,13 @@
 }
 
 .holding { display: flex; overflow: hidden; container-type: inline-size }
-.holding span { z-index: 1; overflow: hidden; padding: 0.1rem 0.5rem; white-space: nowrap; text-overflow: ellipsis }
+.holding span {
+  z-index: 1;
+  overflow: hidden;
+  padding: 0.1rem 0.5rem;
+  white-space: nowrap;
+  text-overflow: ellipsis;
+}
 .holding.left { align-items: start }
 .holding.right { align-items: end }
 @container (width < 4rem) {
@@ -29,7 +35,10 @@
 }
 .deed span { padding-block: 0.4rem; text-transform: uppercase }
 
-.right_of_way { font-size: 0.75rem; background: color-mix(in srgb, var(--tint) 12%, light-dark(#f0f4dc, #2c3227)) }
+.right_of_way {
+  font-size: 0.75rem;
+  background: color-mix(in srgb, var(--tint) 12%, light-dark(#f0f4dc, #2c3227));
+}
 .right_of_way.left { border-top: 2px dashed var(--tint) }
 .right_of_way.right { border-bottom: 2px dashed var(--tint) }
 .right_of_way.runs-off { border: 0 }
@@ -41,9 +50,21 @@
   background: repeating-linear-gradient(90deg, var(--road-yellow) 0 22px, transparent 0 48px) center / 100% 3px no-repeat, #484b50;
 }
 
-.driveway { display: flex; justify-content: center; min-width: 3px; padding-block: 1.8rem; background: var(--gravel) }
+.driveway {
+  display: flex;
+  justify-content: center;
+  min-width: 3px;
+  padding-block: 1.8rem;
+  background: var(--gravel);
+}
 .driveway.right { align-items: end }
-.driveway :global(svg) { flex: none; width: 1.75rem; height: 1.75rem; fill: var(--card); stroke-width: 1.5 }
+.driveway :global(svg) {
+  flex: none;
+  width: 1.75rem;
+  height: 1.75rem;
+  fill: var(--card);
+  stroke-width: 1.5;
+}
 
 .wires {
   background:
@@ -51,7 +72,17 @@
     linear-gradient(var(--ink) 1px, transparent 0 4px, var(--ink) 0) center / 100% 5px no-repeat;
 }
 
-.landmark span { position: absolute; z-index: 2; top: 2.1rem; right: calc(100% + 0.35rem); padding: 0.15rem 0.45rem; border-radius: 3px; white-space: nowrap; color: #fff; background: var(--sign-green) }
+.landmark span {
+  position: absolute;
+  z-index: 2;
+  top: 2.1rem;
+  right: calc(100% + 0.35rem);
+  padding: 0.15rem 0.45rem;
+  border-radius: 3px;
+  white-space: nowrap;
+  color: #fff;
+  background: var(--sign-green);
+}
 .boundary { z-index: 1; border-left: 2px dotted var(--ink) }
 .creek { min-width: 4px; background: var(--water) }
 .highway { min-width: 4px; background: #484b50 }

@@ -1,5 +1,16 @@
-.letters { display: grid; grid-template-columns: repeat(auto-fill, minmax(min(26rem, 100%), 1fr)); gap: 0.75rem }
-.message { padding: 0.75rem; border: 1px solid var(--border); border-top: 4px solid var(--tint); border-radius: var(--radius); background: color-mix(in srgb, var(--tint) 4%, var(--card)); break-inside: avoid }
+.letters {
+  display: grid;
+  grid-template-columns: repeat(auto-fill, minmax(min(26rem, 100%), 1fr));
+  gap: 0.75rem;
+}
+.message {
+  padding: 0.75rem;
+  border: 1px solid var(--border);
+  border-top: 4px solid var(--tint);
+  border-radius: var(--radius);
+  background: color-mix(in srgb, var(--tint) 4%, var(--card));
+  break-inside: avoid;
+}
 header { display: flex; align-items: start; justify-content: space-between; gap: 0.5rem }
 h3 { margin: 0; font-size: 1.05rem }
 .about { display: flex; flex-wrap: wrap; align-items: center; gap: 0.3rem; margin: 0.3rem 0 0 }

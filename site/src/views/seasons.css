@@ -1,3 +1,16 @@
-.turn { display: flex; align-items: center; gap: 0.75rem; padding-left: 0.75rem; border-left: 4px solid var(--tint) }
+.turn {
+  display: flex;
+  align-items: center;
+  gap: 0.75rem;
+  padding-left: 0.75rem;
+  border-left: 4px solid var(--tint);
+}
 .ends { border-left-style: dotted }
-.turn p { display: flex; flex: 1; flex-wrap: wrap; align-items: baseline; column-gap: 0.6rem; margin: 0 }
+.turn p {
+  display: flex;
+  flex: 1;
+  flex-wrap: wrap;
+  align-items: baseline;
+  column-gap: 0.6rem;
+  margin: 0;
+}

@@ -10,9 +10,25 @@
 .urgent { background: var(--cone-orange) }
 .calm { color: var(--foreground); background: light-dark(#d9ebdc, #17301f) }
 
-.sign { display: grid; place-items: center; width: 2.4rem; height: 2.4rem; margin: 0.4rem; border: 2px solid; border-radius: 5px; rotate: 45deg }
+.sign {
+  display: grid;
+  place-items: center;
+  width: 2.4rem;
+  height: 2.4rem;
+  margin: 0.4rem;
+  border: 2px solid;
+  border-radius: 5px;
+  rotate: 45deg;
+}
 .sign :global(svg) { width: 1.4rem; height: 1.4rem; rotate: -45deg }
 
-h2 { margin: 0; font-size: 1.35rem; font-weight: 700; letter-spacing: 0.02em; text-transform: uppercase; color: inherit }
+h2 {
+  margin: 0;
+  font-size: 1.35rem;
+  font-weight: 700;
+  letter-spacing: 0.02em;
+  text-transform: uppercase;
+  color: inherit;
+}
 p { margin: 0.1rem 0 0; font-size: 0.95rem }
 ol { margin: 0.4rem 0 0; padding-inline-start: 1.2rem; font-size: 0.95rem; font-weight: 600 }
