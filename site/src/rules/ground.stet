@@ -6,6 +6,8 @@ pub data Foot { along: Int, across: Int }
 
 // The whole feet between this one and the centerline, so 0 for the first foot on either side.
 pub fn Foot.offset(self) -> Int {
+  claim result == min(@across.abs(), (@across + 1).abs())
+
   if @across < 0 { -1 - @across } else { @across }
 }
 

@@ -18,11 +18,15 @@ pub fn divide(records: [Record], damage: Damage) -> List<Portion> {
   whole = damage.area
   var portions = List<Portion>(), from = whole.along.from
   while from < whole.along.to {
+    // The work moves along the road, a stretch at a time.
     invariant whole.along.from <= from <= whole.along.to
+
+    // All the damage behind `from` is covered once, and none ahead of it is.
     invariant every foot: Foot {
       times_covered(portions, foot) == once_if(whole.has(foot) and foot.along < from)
     }
 
+    // Growing a portion never gives a foot the wrong ruling.
     invariant every portion in portions { is_faithful(portion, records, damage) }
 
     stretch = first_stretch(records, Span { from, to: whole.along.to })

@@ -54,6 +54,13 @@ pub fn rule(records: [Record], damage: Damage, foot: Foot) -> Ruling {
     }
   }
 
+  // A permit isn't passed over just because nobody has said what the damage touches.
+  claim if result.verdict is :assigned(party) {
+    not result.basis.is_empty() and every record in result.basis {
+      record.party == party and is_unrivaled(record, records, damage, foot)
+    }
+  }
+
   // Nor is a clear case called a dispute.
   claim every record in records {
     if binds(record, damage, foot) and is_unrivaled(record, records, damage, foot) {
