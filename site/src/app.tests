@@ -9,6 +9,7 @@ test "the page opens on the ditch that runs past a driveway to the town line" {
     "Harlow County Highways", "Disputed: County or Okafor", "Harlow County Highways",
     "Town of Alder", "Disputed: County or Town", "Town of Alder",
   ]
+  expect tab.texts(css(".verdicts .pin")) == ["1", "2", "3", "4", "5", "6"]
   expect tab.texts(css(".verdicts b")) == [
     "MP 2.340–2.355 · 79 × 10 ft", "MP 2.355–2.365 · 53 × 10 ft", "MP 2.365–2.380 · 79 × 10 ft",
     "MP 2.380–2.400 · 106 × 10 ft", "MP 2.400–2.410 · 53 × 10 ft", "MP 2.410–2.430 · 105 × 10 ft",

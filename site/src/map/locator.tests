@@ -1,4 +1,4 @@
-import test_tabs { open_tab }
+import test_tabs { css, open_tab }
 import ../driving { responsible }
 
 test "the slider keeps the damage's length, and stops at the road's end" with test_tabs {
@@ -10,4 +10,11 @@ test "the slider keeps the damage's length, and stops at the road's end" with te
   tab.type("Slide along the road", "3600")
   expect (tab.value("From milepost"), tab.value("To milepost")) == ("3.510", "3.600")
   expect responsible(tab) == ["Town of Alder"]
+}
+
+test "the line shows who holds each length of the chosen road" with test_tabs {
+  tab = open_tab("/")
+  line = tab.bounding_box(css(".line"))
+  starts = tab.bounding_boxes(css(".line .right_of_way")).map(bar => (bar.x - line.x) / line.width)
+  expect starts.map(start => (start * 3.6).to_fixed(1)) == ["0.0", "1.2", "2.4"]
 }
