@@ -19,6 +19,7 @@ pub live form = @saved.value
 live reading = @form.read()
 pub live found: Damage? = if @reading is :ready(ready) { ready } else { none }
 pub live problem: Problem? = if @reading is :unfinished(unfinished) { unfinished } else { none }
+pub live advice = @form.advice()
 
 pub live shares: List<Portion> = if @found is some(found) {
   portions.divide(book.all, found)

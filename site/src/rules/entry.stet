@@ -6,6 +6,7 @@ import ./ground { Area, Side, Span }
 import ./mileposts { Milepost }
 import ./replies { Reply }
 import ./roads { Road, max_offset }
+import ./safety { Advice }
 
 // On one side, `first_offset` and `second_offset` are the near and far edges. On both, they're how
 // far the damage reaches to the left and to the right.
@@ -44,6 +45,30 @@ pub fn Entry.read(self) -> Reading {
     @date else return :unfinished(Problem { field: :date, advice: "Enter the date it was found." })
   answers = replies.still_holding(@replies, @road, @work, area)
   :ready(Damage { road: @road, area, work: @work, date, answers })
+}
+
+// Every form gets advice, since a wire is just as live while a field has a mistake in it.
+pub fn Entry.advice(self) -> Advice {
+  if @read() is :ready(damage) { return safety.advise(damage) }
+  answers = replies.still_holding(@replies, @road, @work, @possible_ground())
+  safety.advise_so_far(@reaches_roadway(), answers)
+}
+
+// Where the damage could turn out to be, once the fields that can't be read are corrected.
+fn Entry.possible_ground(self) -> Area {
+  whole_side = Span {
+    from: if @side == :right { 0 } else { -max_offset },
+    to: if @side == :left { 0 } else { max_offset },
+  }
+
+  Area { along: @along() catch _ { @road.end_to_end() }, across: @across() catch _ { whole_side } }
+}
+
+// Damage on both sides crosses the lanes. On one side, either of its edges is enough to tell.
+fn Entry.reaches_roadway(self) -> Bool {
+  first = read_offset(@first_offset, :first_offset) catch _ { max_offset }
+  second = read_offset(@second_offset, :second_offset) catch _ { max_offset }
+  @side == :both or min(first, second) < @road.shoulder
 }
 
 fn Entry.along(self) -> Span {

@@ -1,3 +1,4 @@
+import ./damage { Answer }
 import ./fixtures { area, date }
 
 const filled = Entry {
@@ -66,4 +67,59 @@ test "an area reads back from its fields" (
   to = mileposts.to_feet(Milepost.units(start + length))
   drawn = area(from, to, min(one, other), max(one, other) + 1)
   expect area_of(filled.placed_at(drawn)) == drawn
+}
+
+// The filled form, with the same answer given about each of a ditch's hazards.
+fn answered(answer: Answer) -> Entry {
+  :ready(damage) = filled.read() else panic("the form can't be read")
+  var entry = filled
+  for hazard in safety.hazards_of(:ditch) {
+    replies.note(edit entry.replies, damage, :hazard(hazard), answer)
+  }
+
+  entry
+}
+
+const unchecked = Advice.secure_until_checked([])
+
+test "a hazard is still reported while the form can't be read" {
+  entry = answered(:yes)
+  mistaken = [
+    Entry { ..entry, date: none },
+    Entry { ..entry, to: "15" },
+    Entry { ..entry, second_offset: "110" },
+    Entry { ..entry, from: "", to: "", first_offset: "", second_offset: "", date: none },
+  ]
+  for form in mistaken {
+    expect form.advice() == :secure(false, [:water, :undercut, :other])
+  }
+}
+
+test "a hazard is left behind if what can be read puts the damage elsewhere" {
+  undated = Entry { ..answered(:yes), date: none }
+  moved = [
+    Entry { ..undated, road: :quarry },
+    Entry { ..undated, work: :pipe },
+    Entry { ..undated, from: "1.5", to: "2", first_offset: "" },
+    Entry { ..undated, from: "", first_offset: "24", second_offset: "30" },
+    Entry { ..undated, side: :left, first_offset: "" },
+  ]
+  for form in moved { expect form.advice() == unchecked }
+}
+
+test "one edge on the shoulder is enough, whatever else is missing" {
+  blank = Entry { date: none }
+  expect blank.advice() == unchecked
+  expect Entry { ..blank, first_offset: "15" }.advice() == unchecked
+  on_roadway = [
+    Entry { ..blank, first_offset: "14", second_offset: "110" },
+    Entry { ..blank, side: :left, second_offset: "14" },
+    Entry { ..blank, side: :both },
+  ]
+  for form in on_roadway { expect form.advice() == :secure(true, []) }
+}
+
+test "a form that can't be read is never called safe" {
+  expect answered(:no).advice() == :no_danger
+  expect Entry { ..answered(:no), date: none }.advice() == unchecked
 }

@@ -1,6 +1,6 @@
 // Whether to secure the site first. Nothing here is given a record or a party, so the advice can't
 // depend on who owns the ground.
-import ./damage { Damage, Hazard, Work }
+import ./damage { Answer, Damage, Hazard, Question, Work }
 import ./ground { Foot }
 
 pub type Advice =
@@ -39,4 +39,11 @@ pub fn advise(damage: Damage) -> Advice {
 
   unchecked = hazards_of(damage.work).filter(hazard => damage.answer(:hazard(hazard)) != :no)
   if unchecked.is_empty() { :no_danger } else { :secure_until_checked(unchecked) }
+}
+
+// A form that can't be read yet can still report a danger, but it can't rule one out.
+pub fn advise_so_far(is_on_roadway: Bool, answers: Map<Question, Answer>) -> Advice {
+  hazards = Hazard.all.filter(hazard => answers.get(:hazard(hazard)) == Answer.yes)
+  if is_on_roadway or not hazards.is_empty() { return :secure(is_on_roadway, hazards) }
+  :secure_until_checked([])
 }

@@ -20,7 +20,7 @@ pub view Desk() {
       if job.found is some(found) { <Questions found={found}/> }
     </div>
     <div class="telling">
-      <Warning found={job.found}/>
+      <Warning advice={job.advice}/>
       <Answer/>
       if job.found is some(found) { <Seasons found={found}/> }
     </div>

@@ -1,37 +1,29 @@
 // The safety advice, which comes before anything about whose job it is.
 import icons { Icon }
-import ../rules/damage { Damage }
 import ../rules/safety { Advice }
 import ../words/hazards
 
-pub view Warning(found: Damage?) {
-  // Until the form can be read, nothing has been ruled out.
-  live advice: Advice = if found is some(known) {
-    safety.advise(known)
-  } else {
-    :secure_until_checked([])
-  }
-
+pub view Warning(advice: Advice) {
   <section
     class="safety"
-    class.urgent={@advice is :secure(_, _)}
-    class.calm={@advice is :no_danger}
+    class.urgent={advice is :secure(_, _)}
+    class.calm={advice is :no_danger}
     aria-label="Safety"
     aria-live="polite"
   >
     <span class="sign">
-      if @advice is :no_danger {
+      if advice is :no_danger {
         <Icon name={icons.check}/>
       } else {
         <Icon name={icons.traffic_cone}/>
       }
     </span>
     <div>
-      <h2>{hazards.headline(@advice)}</h2>
-      <p>{hazards.reason(@advice)}</p>
-      if @advice is :secure(_, _) {
+      <h2>{hazards.headline(advice)}</h2>
+      <p>{hazards.reason(advice)}</p>
+      if advice is :secure(_, _) {
         <ol>
-          for step in hazards.steps(@advice) { <li>{step}</li> }
+          for step in hazards.steps(advice) { <li>{step}</li> }
         </ol>
       }
     </div>

@@ -1,7 +1,11 @@
-import test_tabs { css, open_tab }
+import test_tabs { BrowserTab, css, open_tab }
 import ../driving { answer, place, responsible, rule_out_hazards, safety_headline }
 
 with test_tabs
+
+fn advice_shown(tab: BrowserTab) -> List<Text> {
+  tab.texts(css(".safety h2, .safety p, .safety li"))
+}
 
 test "a site is called safe only once each hazard is ruled out, and only that site" {
   tab = open_tab("/")
@@ -38,6 +42,35 @@ test "a half-filled form still gets a warning" {
   rule_out_hazards(tab)
   tab.type("From milepost", "")
   expect safety_headline(tab) == "secure the site until you've checked it"
+}
+
+test "the warning about live wires outlasts a mistake in any field, and a reload" {
+  tab = open_tab("/")
+  tab.click("Oak across the road")
+  answer(tab, "wires", "yes")
+  warning = advice_shown(tab)
+  expect warning[1] == "There is damage in a lane or on the shoulder and a tree in the wires."
+  expect warning[2].starts_with("Treat every wire as live.")
+
+  mistakes = [
+    ("Feet north of center", "110"),
+    ("Feet south of center", ""),
+    ("From milepost", ""),
+    ("To milepost", "18.76"),
+    ("Date found", ""),
+  ]
+  for (field, mistake) in mistakes {
+    good = tab.value(field)
+    tab.type(field, mistake)
+    tab.press("enter")
+    expect responsible(tab) == []
+    expect advice_shown(tab) == warning
+    tab.reload()
+    expect advice_shown(tab) == warning
+    tab.type(field, good)
+    tab.press("enter")
+    expect responsible(tab).has("Pine Fork Electric Co-op")
+  }
 }
 
 test "on a phone, the advice shows under the answer that calls for it, and above whose job it is" {
