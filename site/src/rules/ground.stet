@@ -42,9 +42,25 @@ pub fn Area.between(one: Foot, other: Foot) -> Area {
   }
 }
 
-pub fn Area.has(self, foot: Foot) -> Bool { @along.has(foot.along) and @across.has(foot.across) }
+pub fn Area.has(self, foot: Foot) -> Bool {
+  claim result
+    == (@along.from <= foot.along < @along.to and @across.from <= foot.across < @across.to)
+
+  @along.has(foot.along) and @across.has(foot.across)
+}
 
 pub fn Area.overlaps(self, other: Area) -> Bool {
+  claim result == any foot: Foot { @has(foot) and other.has(foot) }
+
+  // If they share any foot, they share this one.
+  spec corner = Foot {
+    along: max(@along.from, other.along.from),
+    across: max(@across.from, other.across.from),
+  }
+
+  prove (@has(corner) and other.has(corner))
+    == (@along.overlaps(other.along) and @across.overlaps(other.across))
+
   @along.overlaps(other.along) and @across.overlaps(other.across)
 }
 

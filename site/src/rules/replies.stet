@@ -6,7 +6,42 @@ import ./roads { Road }
 
 pub data Reply { question: Question, answer: Answer, road: Road, work: Work, area: Area }
 
+// A no has to have been said of all of this ground, and any other answer of some of it.
+pub spec fn Reply.holds_for(self, road: Road, work: Work, area: Area) -> Bool {
+  if @road != road or @work != work { return false }
+  if @answer == :no { @area.contains(area) } else { @area.overlaps(area) }
+}
+
+// `note` keeps one reply to each question, but a saved job could have more. The latest counts.
+pub spec fn answer_for(
+  replies: [Reply],
+  question: Question,
+  road: Road,
+  work: Work,
+  area: Area,
+) -> Answer? {
+  latest = replies.last() else return none
+  if latest.question == question and latest.holds_for(road, work, area) { return latest.answer }
+  answer_for(replies[..replies.size - 1], question, road, work, area)
+}
+
 pub fn note(edit replies: List<Reply>, damage: Damage, question: Question, answer: Answer) {
+  // The answer takes effect at once.
+  claim answer_for(replies, question, damage.road, damage.work, damage.area) == answer
+
+  // It's the only one to its question, and is about this damage alone.
+  claim every reply in replies {
+    if reply.question == question {
+      (reply.answer, reply.road, reply.work, reply.area)
+        == (answer, damage.road, damage.work, damage.area)
+    }
+  }
+
+  // No other question gains or loses an answer.
+  claim every reply: Reply {
+    if reply.question != question { replies.has(reply) == (old replies).has(reply) }
+  }
+
   replies.retain(reply => reply.question != question)
   replies.push(Reply { question, answer, road: damage.road, work: damage.work, area: damage.area })
 }
@@ -17,6 +52,34 @@ pub fn still_holding(
   work: Work,
   area: Area,
 ) -> Map<Question, Answer> {
+  claim every question: Question {
+    result.get(question) == answer_for(replies, question, road, work, area)
+  }
+
+  // No yes strays to another site, where it could hand a neighbor the job.
+  claim every question, answer in result {
+    if answer == :yes {
+      any reply in replies {
+        reply.question == question
+          and reply.answer == :yes
+          and reply.road == road
+          and reply.work == work
+          and reply.area.overlaps(area)
+      }
+    }
+  }
+
+  // No yes is lost while any of its ground is still damaged, unless another reply contradicts it.
+  claim every reply in replies {
+    if reply.answer == :yes
+        and reply.road == road
+        and reply.work == work
+        and reply.area.overlaps(area)
+        and every other in replies { other.question != reply.question or other.answer == :yes } {
+      result.get(reply.question) == Answer.yes
+    }
+  }
+
   // A no stands only if it was said of all of this ground.
   claim every question, answer in result {
     if answer == :no {

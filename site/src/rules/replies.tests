@@ -28,3 +28,13 @@ test "nothing carries over to another road or another kind of damage" (answer: A
   expect after_change(answer, area(100, 200, 16, 24), road: :quarry) is none
   expect after_change(answer, area(100, 200, 16, 24), work: :pipe) is none
 }
+
+test "a new answer replaces the old one, and leaves the other questions alone" {
+  (whole, part) = (area(100, 200, 16, 24), area(100, 150, 16, 24))
+  var replies = List<Reply>()
+  note(edit replies, damage_at(whole), water, :yes)
+  note(edit replies, damage_at(whole), :hazard(:undercut), :yes)
+  note(edit replies, damage_at(part), water, :no)
+  expect still_holding(replies, :mill_creek, :ditch, part).get(water) == Answer.no
+  expect still_holding(replies, :mill_creek, :ditch, whole).keys() == [:hazard(:undercut)]
+}

@@ -8,8 +8,23 @@ pub type Advice =
   | secure_until_checked(unchecked: List<Hazard>)
   | no_danger
 
+// The hazards that the advice gives a precaution for.
+pub spec fn Advice.names(self, hazard: Hazard) -> Bool {
+  self is :secure(_, hazards) and hazards.has(hazard)
+}
+
+// Setting out cones beside a live wire could kill someone.
+pub spec fn Advice.puts_wires_first(self) -> Bool {
+  if self is :secure(_, hazards) and hazards.has(:wires) { hazards[0] == :wires } else { true }
+}
+
 // `other` is always asked, so that there's a way to report a danger that nobody thought of.
 pub fn hazards_of(work: Work) -> List<Hazard> {
+  // The other claims lean on this list, and would still hold if a hazard fell off it.
+  claim result.has(:other)
+  claim if work == :tree { result.has(:wires) and result.has(:overhang) }
+  claim if work is :ditch | :pipe { result.has(:water) and result.has(:undercut) }
+
   match work {
     :ditch | :pipe => [:water, :undercut, :other]
     :tree => [:wires, :overhang, :other]
@@ -18,14 +33,17 @@ pub fn hazards_of(work: Work) -> List<Hazard> {
 }
 
 pub fn advise(damage: Damage) -> Advice {
-  // It takes just one foot on a lane or a shoulder, or one hazard.
-  claim every foot: Foot {
-    if damage.area.has(foot) and foot.offset() < damage.road.shoulder { result is :secure(_, _) }
+  // It takes just one foot on a lane or a shoulder.
+  claim (result is :secure(true, _)) == any foot: Foot {
+    damage.area.has(foot) and foot.offset() < damage.road.shoulder
   }
 
+  // Or one hazard, and the advice names each that was reported, and no other.
   claim every hazard: Hazard {
-    if damage.answer(:hazard(hazard)) == :yes { result is :secure(_, _) }
+    result.names(hazard) == (damage.answer(:hazard(hazard)) == :yes)
   }
+
+  claim result.puts_wires_first()
 
   // A site is never called safe because a question was skipped.
   claim if result is :no_danger {
@@ -33,7 +51,26 @@ pub fn advise(damage: Damage) -> Advice {
       and every hazard in hazards_of(damage.work) { damage.answer(:hazard(hazard)) == :no }
   }
 
+  // A crew would learn to ignore an alarm that gave no reason.
+  claim if result is :secure(false, named) { not named.is_empty() }
+  claim if result is :secure_until_checked(open) {
+    not open.is_empty() and every hazard: Hazard {
+      open.has(hazard)
+        == (hazards_of(damage.work).has(hazard) and damage.answer(:hazard(hazard)) == :unsure)
+    }
+  }
+
   is_on_roadway = damage.area.across.overlaps(damage.road.roadway())
+
+  // If any foot is on the roadway, then so is one that's nearest the centerline.
+  spec across = damage.area.across
+  spec nearest = Foot {
+    along: damage.area.along.from,
+    across: max(across.from, min(0, across.to - 1)),
+  }
+
+  prove damage.area.has(nearest) and is_on_roadway == (nearest.offset() < damage.road.shoulder)
+
   hazards = Hazard.all.filter(hazard => damage.answer(:hazard(hazard)) == :yes)
   if is_on_roadway or not hazards.is_empty() { return :secure(is_on_roadway, hazards) }
 
@@ -43,6 +80,14 @@ pub fn advise(damage: Damage) -> Advice {
 
 // A form that can't be read yet can still report a danger, but it can't rule one out.
 pub fn advise_so_far(is_on_roadway: Bool, answers: Map<Question, Answer>) -> Advice {
+  claim (result is :secure(true, _)) == is_on_roadway
+  claim every hazard: Hazard {
+    result.names(hazard) == (answers.get(:hazard(hazard)) == Answer.yes)
+  }
+
+  claim result.puts_wires_first()
+  claim result is not :no_danger
+
   hazards = Hazard.all.filter(hazard => answers.get(:hazard(hazard)) == Answer.yes)
   if is_on_roadway or not hazards.is_empty() { return :secure(is_on_roadway, hazards) }
   :secure_until_checked([])

@@ -57,6 +57,14 @@ pub fn reason(advice: Advice) -> Text {
 
 // Wires come first, since setting out cones beside them could kill someone.
 pub fn steps(advice: Advice) -> List<Text> {
+  claim every hazard: Hazard {
+    if advice.names(hazard) { result.has(precaution(hazard)) }
+  }
+
+  claim if advice.names(:wires) and advice.puts_wires_first() {
+    result.first() == precaution(:wires)
+  }
+
   :secure(_, found) = advice else return []
   found.map(precaution) + [
     "Look for wires, then warn traffic both ways with signs and cones. Flag any blocked lane.",
