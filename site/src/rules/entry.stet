@@ -1,12 +1,13 @@
 // The form as the foreman has filled it in, and how that's read as damage.
 import json { Json }
 import time { Date }
-import ./damage { Damage, Work }
-import ./ground { Area, Side, Span }
+import ./damage { Damage, Question, Work }
+import ./ground { Area, Foot, Side, Span }
 import ./mileposts { Milepost }
 import ./replies { Reply }
 import ./roads { Road, max_offset }
 import ./safety { Advice }
+import ./typed
 
 // On one side, `first_offset` and `second_offset` are the near and far edges. On both, they're how
 // far the damage reaches to the left and to the right.
@@ -31,6 +32,30 @@ pub data Problem { field: Field, advice: Text }
 pub type Reading = ready(Damage) | unfinished(Problem)
 
 pub fn Entry.read(self) -> Reading {
+  // A form is accepted just when nothing is wrong with it, and a refusal blames a field that is.
+  claim (result is :ready(_)) == every field: Field { not typed.is_at_fault(self, field) }
+  claim if result is :unfinished(fault) { typed.is_at_fault(self, fault.field) }
+
+  // The damage is the ground that was typed, foot for foot.
+  claim if result is :ready(damage) {
+    every foot: Foot {
+      damage.area.has(foot)
+        == (typed.is_within_mileposts(self, foot) and typed.is_within_offsets(self, foot))
+    }
+  }
+
+  // All the rest of it is the form's too.
+  claim if result is :ready(damage) {
+    damage.road == @road and damage.work == @work and @date == damage.date
+  }
+
+  claim if result is :ready(damage) {
+    every question: Question {
+      damage.answers.get(question)
+        == replies.answer_for(@replies, question, @road, @work, damage.area)
+    }
+  }
+
   claim if result is :ready(damage) {
     0 <= damage.area.along.from
       and damage.area.along.to <= @road.feet()
@@ -134,6 +159,8 @@ fn read_offset(text: Str, field: Field) -> Int {
 
 // Fills in the fields for an area, to the nearest thousandth of a mile.
 pub fn Entry.placed_at(self, area: Area) -> Entry {
+  claim (result.road, result.work, result.date, result.replies) == (@road, @work, @date, @replies)
+
   across = area.across
   (first, second) = match area.side() {
     :left => (-across.to, -across.from)
@@ -153,6 +180,8 @@ pub fn Entry.placed_at(self, area: Area) -> Entry {
 
 // Moves the damage to begin at a milepost, or as near it as the end of the road allows.
 pub fn Entry.slid_to(self, start: Milepost) -> Entry {
+  claim result == Entry { ..self, from: result.from, to: result.to }
+
   along = @along() catch _ { return self }
   length = mileposts.from_feet(along.to) - mileposts.from_feet(along.from)
   from = start.clamp(0.0, @road.end - length)

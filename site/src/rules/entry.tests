@@ -69,6 +69,14 @@ test "an area reads back from its fields" (
   expect area_of(filled.placed_at(drawn)) == drawn
 }
 
+test "sliding keeps a spot a spot, and leaves mileposts that can't be read alone" {
+  spot = Entry { ..filled, to: "" }
+  expect area_of(spot.slid_to(2.0)) == area(10_560, 10_561, 16, 24)
+  expect area_of(spot.slid_to(9.0)) == area(19_007, 19_008, 16, 24)
+  mistaken = Entry { ..filled, to: "x" }
+  expect mistaken.slid_to(2.0) == mistaken
+}
+
 // The filled form, with the same answer given about each of a ditch's hazards.
 fn answered(answer: Answer) -> Entry {
   :ready(damage) = filled.read() else panic("the form can't be read")
