@@ -1,7 +1,7 @@
 // The form as the foreman has filled it in, and how that's read as damage.
 import json { Json }
 import time { Date }
-import ./damage { Damage, Question, Work }
+import ./damage { Answer, Damage, Hazard, Question, Work }
 import ./ground { Area, Foot, Side, Span }
 import ./mileposts { Milepost }
 import ./replies { Reply }
@@ -74,13 +74,61 @@ pub fn Entry.read(self) -> Reading {
 
 // Every form gets advice, since a wire is just as live while a field has a mistake in it.
 pub fn Entry.advice(self) -> Advice {
+  claim if @read() is :ready(damage) {
+    result == safety.advise(damage)
+  } else {
+    result is not :no_danger
+  }
+
+  // A hazard is named just when its yes holds somewhere that the damage could be.
+  claim every hazard: Hazard {
+    result.names(hazard)
+      == (replies.answer_for(@replies, :hazard(hazard), @road, @work, @possible_ground())
+        == Answer.yes)
+  }
+
+  claim result.puts_wires_first()
+  claim (result is :secure(true, _)) == typed.is_on_roadway(self)
+
+  // Distances that reach a lane or a shoulder are enough, whatever the other fields hold.
+  claim every foot: Foot {
+    if typed.is_within_offsets(self, foot) and foot.offset() < @road.shoulder {
+      result is :secure(true, _)
+    }
+  }
+
   if @read() is :ready(damage) { return safety.advise(damage) }
   answers = replies.still_holding(@replies, @road, @work, @possible_ground())
   safety.advise_so_far(@reaches_roadway(), answers)
 }
 
+// However many of a good form's fields are spoiled, no hazard drops out of its advice.
+pub proof fn mistakes_drop_no_hazard(good: Entry, spoiled: Entry, hazard: Hazard) {
+  require good.read() is :ready(_) and typed.differs_by_mistakes(spoiled, good)
+  require replies.has_one_for_each_question(good.replies)
+  claim if good.advice().names(hazard) { spoiled.advice().names(hazard) }
+
+  // A mistake can only widen the ground where the damage could be.
+  (known, possible) = (good.possible_ground(), spoiled.possible_ground())
+  first = Foot { along: known.along.from, across: known.across.from }
+  last = Foot { along: known.along.to - 1, across: known.across.to - 1 }
+  typed.mistakes_rule_out_no_foot(good, spoiled, first)
+  typed.mistakes_rule_out_no_foot(good, spoiled, last)
+  prove known.has(first) and known.has(last)
+  replies.yes_holds_as_it_grows(
+    good.replies,
+    :hazard(hazard),
+    good.road,
+    good.work,
+    known,
+    possible,
+  )
+}
+
 // Where the damage could turn out to be, once the fields that can't be read are corrected.
 fn Entry.possible_ground(self) -> Area {
+  claim every foot: Foot { result.has(foot) == typed.could_include(self, foot) }
+
   whole_side = Span {
     from: if @side == :right { 0 } else { -max_offset },
     to: if @side == :left { 0 } else { max_offset },

@@ -25,6 +25,12 @@ pub spec fn answer_for(
   answer_for(replies[..replies.size - 1], question, road, work, area)
 }
 
+pub spec fn has_one_for_each_question(replies: [Reply]) -> Bool {
+  every one in replies {
+    every other in replies { one.question != other.question or one == other }
+  }
+}
+
 pub fn note(edit replies: List<Reply>, damage: Damage, question: Question, answer: Answer) {
   // The answer takes effect at once.
   claim answer_for(replies, question, damage.road, damage.work, damage.area) == answer
@@ -36,6 +42,8 @@ pub fn note(edit replies: List<Reply>, damage: Damage, question: Question, answe
         == (answer, damage.road, damage.work, damage.area)
     }
   }
+
+  claim if has_one_for_each_question(old replies) { has_one_for_each_question(replies) }
 
   // No other question gains or loses an answer.
   claim every reply: Reply {
@@ -107,4 +115,23 @@ pub fn still_holding(
   }
 
   answers
+}
+
+pub proof fn yes_holds_as_it_grows(
+  replies: [Reply],
+  question: Question,
+  road: Road,
+  work: Work,
+  small: Area,
+  large: Area,
+) {
+  require has_one_for_each_question(replies) and large.contains(small)
+  claim if answer_for(replies, question, road, work, small) == Answer.yes {
+    answer_for(replies, question, road, work, large) == Answer.yes
+      and any reply in replies { reply.question == question and reply.answer == :yes }
+  }
+
+  if not replies.is_empty() {
+    yes_holds_as_it_grows(replies[..replies.size - 1], question, road, work, small, large)
+  }
 }
