@@ -13,6 +13,9 @@ pub table Kind | title: Str     | layer: Int {
   permit       | "Permit"       | 3
 }
 
+// The claims about rulings go by these numbers, and would hold for any order of the layers.
+claim Kind.permit.layer > Kind.agreement.layer > Kind.deed.layer and Kind.deed.layer == Kind.right_of_way.layer
+
 pub data Record {
   key id: Text,
   title: Text,

@@ -36,6 +36,19 @@ spec fn binds(record: Record, damage: Damage, foot: Foot) -> Bool {
   is_within_terms(record, damage, foot)
 }
 
+// The record binds or still might, and no record that binds is in a higher layer.
+pub spec fn is_in_the_running(
+  record: Record,
+  records: [Record],
+  damage: Damage,
+  foot: Foot,
+) -> Bool {
+  if record.only_if is some(question) and damage.answer(question) == :no { return false }
+  is_within_terms(record, damage, foot) and every other in records {
+    if binds(other, damage, foot) { other.kind.layer <= record.kind.layer }
+  }
+}
+
 pub fn rule(records: [Record], damage: Damage, foot: Foot) -> Ruling {
   // No record has a say outside its ground, side, dates or kind of work.
   claim every record in result.basis {
@@ -65,6 +78,31 @@ pub fn rule(records: [Record], damage: Damage, foot: Foot) -> Ruling {
   claim every record in records {
     if binds(record, damage, foot) and is_unrivaled(record, records, damage, foot) {
       result.verdict == :assigned(record.party)
+    }
+  }
+
+  // The basis leaves out no rival, who would get no message, and drags in nobody who's overridden.
+  claim every record in records {
+    result.basis.has(record) == is_in_the_running(record, records, damage, foot)
+  }
+
+  // Each dispute is of the right kind.
+  claim (result.verdict == :disputed(:no_record))
+    == every record in records { not binds(record, damage, foot) }
+
+  claim (result.verdict == :disputed(:conflict)) == any one in result.basis {
+    any other in result.basis {
+      one.party != other.party and binds(one, damage, foot) and binds(other, damage, foot)
+    }
+  }
+
+  claim if result.verdict == :disputed(:unanswered) {
+    any waiting in result.basis {
+      waiting.only_if is some(question)
+        and damage.answer(question) == :unsure
+        and any other in result.basis {
+          other.party != waiting.party and binds(other, damage, foot)
+        }
     }
   }
 
@@ -117,5 +155,9 @@ fn weigh(candidates: [Record], damage: Damage) -> Ruling {
 
 // Returns each party that the basis names, once.
 pub fn Ruling.parties(self) -> List<Party> {
+  claim every party: Party {
+    result.has(party) == any record in @basis { record.party == party }
+  }
+
   Party.all.filter(party => @basis.any(record => record.party == party))
 }

@@ -54,3 +54,22 @@ test "two parties in one layer are in dispute, unless a higher layer settles it"
 test "two records that name the same party don't conflict" {
   expect verdict([owner, record_for(:county, :deed)]) == :assigned(:county)
 }
+
+fn ruling_on(records: [Record]) -> Ruling {
+  rule(records, damage_at(area(0, 100, -40, 40)), Foot { along: 50, across: 20 })
+}
+
+test "a conflict rests on every rival, a waiting permit included, but not on the overridden owner" {
+  rivals: List<Record> = [
+    agreement,
+    record_for(:drainage, :agreement),
+    record_for(:yoder, :agreement),
+    permit,
+  ]
+  expect ruling_on(rivals + [owner]) == Ruling { verdict: :disputed(:conflict), basis: rivals }
+}
+
+test "a waiting permit on ground with no owner is still named" {
+  expect ruling_on([permit]) == Ruling { verdict: :disputed(:no_record), basis: [permit] }
+  expect verdict([permit], touches: :yes) == :assigned(:okafor)
+}
