@@ -1,6 +1,9 @@
 // Who has to be told about which portions. A party gets one notice, however many concern it.
+import ./damage { Damage }
+import ./ground { Foot }
 import ./parties { Party }
 import ./portions { Portion }
+import ./records { Record }
 import ./ruling { Ruling }
 
 // The lists hold positions in the list of portions.
@@ -30,7 +33,45 @@ pub fn for_portions(shares: [Portion]) -> List<Notice> {
     }
   }
 
+  // Nobody else is told of a dispute, and nothing else is called one.
+  claim every notice in result {
+    every at in notice.disputed {
+      0 <= at < shares.size
+        and shares[at].ruling.verdict is :disputed(_)
+        and (notice.party == :engineer
+          or any record in shares[at].ruling.basis { record.party == notice.party })
+    }
+  }
+
+  // Nobody gets two notices, or an empty one, and no portion is listed twice.
+  claim every later in 0..result.size {
+    every earlier in 0..later { result[earlier].party != result[later].party }
+  }
+
+  claim every notice in result {
+    notice.assigned.size + notice.disputed.size > 0
+      and rises(notice.assigned)
+      and rises(notice.disputed)
+  }
+
   Party.all.map(party => notice_to(party, shares)).filter(notice => not notice.is_empty())
+}
+
+spec fn rises(positions: [Int]) -> Bool {
+  every at in 1..positions.size { positions[at - 1] < positions[at] }
+}
+
+// From the records to the notices, no party with a stake in any foot of the damage goes untold.
+pub proof fn nobody_is_left_out(records: [Record], damage: Damage, foot: Foot, record: Record) {
+  require damage.area.has(foot)
+  require records.has(record) and ruling.is_in_the_running(record, records, damage, foot)
+
+  spec shares = portions.divide(records, damage)
+  claim any notice in for_portions(shares) {
+    notice.party == record.party and any at, portion in shares {
+      portion.area.has(foot) and (notice.assigned.has(at) or notice.disputed.has(at))
+    }
+  }
 }
 
 fn Notice.is_empty(self) -> Bool { @assigned.is_empty() and @disputed.is_empty() }
@@ -42,9 +83,11 @@ fn notice_to(party: Party, shares: [Portion]) -> Notice {
       == (0 <= at < shares.size and shares[at].ruling.verdict == :assigned(party))
   }
 
-  claim every at, portion in shares {
-    if is_in_dispute(party, portion.ruling) { result.disputed.has(at) }
+  claim every at: Int {
+    result.disputed.has(at) == (0 <= at < shares.size and is_in_dispute(party, shares[at].ruling))
   }
+
+  claim rises(result.assigned) and rises(result.disputed)
 
   var assigned = List<Int>(), disputed = List<Int>()
   for at, portion in shares {

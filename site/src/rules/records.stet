@@ -14,7 +14,8 @@ pub table Kind | title: Str     | layer: Int {
 }
 
 // The claims about rulings go by these numbers, and would hold for any order of the layers.
-claim Kind.permit.layer > Kind.agreement.layer > Kind.deed.layer and Kind.deed.layer == Kind.right_of_way.layer
+claim Kind.permit.layer > Kind.agreement.layer > Kind.deed.layer
+  and Kind.deed.layer == Kind.right_of_way.layer
 
 pub data Record {
   key id: Text,
