@@ -32,6 +32,9 @@ pub data Problem { field: Field, advice: Text }
 pub type Reading = ready(Damage) | unfinished(Problem)
 
 pub fn Entry.read(self) -> Reading {
+  claim never panics
+  claim terminates
+
   // A form is accepted just when nothing is wrong with it, and a refusal blames a field that is.
   claim (result is :ready(_)) == every field: Field { not typed.is_at_fault(self, field) }
   claim if result is :unfinished(fault) { typed.is_at_fault(self, fault.field) }
@@ -74,6 +77,10 @@ pub fn Entry.read(self) -> Reading {
 
 // Every form gets advice, since a wire is just as live while a field has a mistake in it.
 pub fn Entry.advice(self) -> Advice {
+  // A panic would blank the advice.
+  claim never panics
+  claim terminates
+
   claim if @read() is :ready(damage) {
     result == safety.advise(damage)
   } else {

@@ -5,6 +5,9 @@ import ./records { Record }
 import ./safety
 
 pub fn questions(records: [Record], damage: Damage) -> List<Question> {
+  claim never panics
+  claim terminates
+
   // If any foot is waiting for an answer, its question is asked.
   claim every record in records {
     every foot: Foot {

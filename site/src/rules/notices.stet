@@ -10,6 +10,9 @@ import ./ruling { Ruling }
 pub data Notice { key party: Party, assigned: List<Int>, disputed: List<Int> }
 
 pub fn for_portions(shares: [Portion]) -> List<Notice> {
+  claim never panics
+  claim terminates
+
   // A portion that's assigned goes to its party, and to nobody else.
   claim every at, portion in shares {
     if portion.ruling.verdict is :assigned(party) {

@@ -7,6 +7,9 @@ import ./ruling { Ruling, rule }
 pub data Portion { area: Area, ruling: Ruling }
 
 pub fn divide(records: [Record], damage: Damage) -> List<Portion> {
+  claim never panics
+  claim terminates
+
   // Each foot of the damage is in exactly one portion, and no other ground is in any.
   claim every foot: Foot {
     times_covered(result, foot) == once_if(damage.area.has(foot))

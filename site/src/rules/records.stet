@@ -30,7 +30,7 @@ pub data Record {
   work: List<Work> = [:ditch, :pipe, :tree, :pothole],
   // A permit counts only if the damage touches the thing that was permitted.
   only_if: Question? = none,
-}
+} where offsets.from >= 0
 
 pub fn Record.covers(self, foot: Foot) -> Bool {
   @along.has(foot.along) and @side.has(foot) and @offsets.has(foot.offset())
