@@ -21,6 +21,21 @@ pub fn questions(records: [Record], damage: Damage) -> List<Question> {
 
   claim every hazard in safety.hazards_of(damage.work) { result.has(:hazard(hazard)) }
 
+  // Nothing else is asked but what a record there depends on, and nothing is asked twice.
+  claim every question in result {
+    (question is :hazard(hazard) and safety.hazards_of(damage.work).has(hazard))
+      or any record in records {
+        record.only_if == question
+          and record.reaches(damage)
+          and record.work.has(damage.work)
+          and record.term.has(damage.date)
+      }
+  }
+
+  claim every later in 0..result.size {
+    every earlier in 0..later { result[earlier] != result[later] }
+  }
+
   var asked = safety.hazards_of(damage.work).map(hazard => Question.hazard(hazard))
   for record in records {
     question = record.only_if else continue

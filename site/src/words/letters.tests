@@ -1,0 +1,65 @@
+import ../county/book
+import ../county/examples { Example }
+import ../rules/damage { Answer }
+import ../rules/fixtures { date }
+import ../rules/follow_ups
+
+// The example's damage, once for each way of answering its questions.
+fn every_telling(example: Example) -> List<Damage> {
+  :ready(found) = example.entry(date("2027-05-01")).read() else panic("an example can't be read")
+  var tellings: List<Damage> = [found]
+  for question in follow_ups.questions(book.all, found) {
+    tellings = tellings.flat_map(so_far => Answer.all.map(answer => {
+      var told = so_far
+      told.answers[question] = answer
+      told
+    }))
+  }
+
+  tellings
+}
+
+// The places in the paragraph that has this heading, without the reasons that follow them.
+fn listed_under(heading: Str, letter: Str) -> List<Text> {
+  (_, some(rest)) = letter.cut_text("{heading}:\n") else return []
+  rest.cut_text("\n\n").0.lines().map(line => "{line.cut_text("). ").0})")
+}
+
+fn bullets(found: Damage, shares: [Portion]) -> List<Text> {
+  shares.map(portion => "• {places.in_full(found.road, portion.area)}")
+}
+
+test "however an example is answered, each message lists just its party's jobs and disputes" {
+  for found in Example.all.flat_map(every_telling) {
+    shares = portions.divide(book.all, found)
+    for notice in notices.for_portions(shares) {
+      (party, letter) = (notice.party, write(notice, found, shares))
+      jobs = shares.filter(portion => portion.ruling.verdict == :assigned(party))
+      disputes = shares
+        .filter(portion => portion.ruling.verdict is :disputed(_))
+        .filter(portion => party == :engineer or portion.ruling.parties().has(party))
+      expect letter.contains("{party.contact}: on May 1, 2027,")
+      expect listed_under("this is your job", letter) == bullets(found, jobs)
+      expect listed_under("isn't assigned to anyone yet", letter) == bullets(found, disputes)
+      expect letter.contains("rule on whose job this is") == (party == :engineer)
+      expect letter.contains("before you start the work")
+        == (party.is_landowner and not jobs.is_empty())
+    }
+  }
+}
+
+test "however an example is answered, each message opens with its dangers" {
+  for found in Example.all.flat_map(every_telling) {
+    shares = portions.divide(book.all, found)
+    (advice, wires) = (safety.advise(found), found.answer(:hazard(:wires)))
+    for notice in notices.for_portions(shares) {
+      preface = write(notice, found, shares).cut_text(notice.party.contact).0
+      expect preface.contains("must be secured first") == (advice != :no_danger)
+      expect preface.starts_with("DANGER TO TRAFFIC. {hazards.reason(advice)}")
+        == (advice is :secure(_, _))
+      expect preface.contains("KEEP AWAY from every part") == (wires == :yes)
+      expect preface.contains("Keep away from the tree until")
+        == (found.work == :tree and wires == :unsure)
+    }
+  }
+}
