@@ -73,6 +73,32 @@ test "the warning about live wires outlasts a mistake in any field, and a reload
   }
 }
 
+test "every step is shown, with the wires first, in whatever order the answers came" {
+  tab = open_tab("/")
+  tab.click("Oak across the road")
+  for about in ["other way", "still fall", "wires"] { answer(tab, about, "yes") }
+  expect tab.texts(css(".safety li")) == [
+    "Treat every wire as live. Keep everyone 35 ft back, and call 911 and the co-op at 555-0133.",
+    "Close whatever it could fall on, and let nobody stand beneath it.",
+    "Keep traffic away from the danger until it's been dealt with.",
+    "Look for wires, then warn traffic both ways with signs and cones. Flag any blocked lane.",
+    "Do this now, whoever owns it. The bill can be settled later.",
+  ]
+}
+
+fn urgent_and_calm(tab: BrowserTab) -> (Bool, Bool) {
+  (tab.is_visible(css(".safety.urgent")), tab.is_visible(css(".safety.calm")))
+}
+
+test "only a danger looks urgent, and only a cleared site looks calm" {
+  tab = open_tab("/")
+  expect urgent_and_calm(tab) == (false, false)
+  rule_out_hazards(tab)
+  expect urgent_and_calm(tab) == (false, true)
+  answer(tab, "water", "yes")
+  expect urgent_and_calm(tab) == (true, false)
+}
+
 test "on a phone, the advice shows under the answer that calls for it, and above whose job it is" {
   tab = open_tab("/")
   tab.resize(390, 800)
