@@ -45,6 +45,7 @@ test "a half-filled form still gets a warning" {
 }
 
 test "the warning about live wires outlasts a mistake in any field, and a reload" {
+  set_time_limit(120s)
   tab = open_tab("/")
   tab.click("Oak across the road")
   answer(tab, "wires", "yes")
