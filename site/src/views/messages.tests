@@ -75,3 +75,16 @@ test "a landowner is never sent to a tree in the wires without a warning" {
   answer(tab, "wires", "no")
   expect tab.has_text(letter, "your job") and not tab.has_text(letter, "wires")
 }
+
+test "nor is one sent to the pipe that such a tree has blocked" {
+  tab = open_tab("/")
+  tab.click("Fallen tree")
+  answer(tab, "wires", "yes")
+  tab.click("Blocked pipe")
+  answer(tab, "driveway", "yes")
+  letter = css(".tint-okafor .letter")
+  expect tab.has_text(letter, "your job")
+  expect tab.has_text(letter, "KEEP AWAY from every part of the tree")
+  answer(tab, "wires", "unsure")
+  expect tab.has_text(letter, "Keep away from the tree until")
+}

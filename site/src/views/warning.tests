@@ -74,6 +74,19 @@ test "the warning about live wires outlasts a mistake in any field, and a reload
   }
 }
 
+test "a reported danger outlasts a change to the kind of damage, until it's taken back" {
+  tab = open_tab("/")
+  answer(tab, "cutting under", "yes")
+  tab.click("Pothole")
+  answer(tab, "other way", "no")
+  expect safety_headline(tab) == "secure the site first"
+  expect tab.texts(css(".safety p")) == ["There is an undercut shoulder."]
+  answer(tab, "cutting under", "unsure")
+  expect tab.texts(css(".safety p")) == ["Not yet ruled out: an undercut shoulder."]
+  answer(tab, "cutting under", "no")
+  expect safety_headline(tab) == "no danger to traffic reported"
+}
+
 test "every step is shown, with the wires first, in whatever order the answers came" {
   tab = open_tab("/")
   tab.click("Oak across the road")
