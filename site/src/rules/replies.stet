@@ -135,3 +135,14 @@ pub proof fn yes_holds_as_it_grows(
     yes_holds_as_it_grows(replies[..replies.size - 1], question, road, work, small, large)
   }
 }
+
+pub proof fn only_reply_counts(replies: [Reply], reply: Reply, road: Road, work: Work, area: Area) {
+  require has_one_for_each_question(replies)
+  claim if replies.has(reply) and reply.holds_for(road, work, area) {
+    answer_for(replies, reply.question, road, work, area) == reply.answer
+  }
+
+  if not replies.is_empty() {
+    only_reply_counts(replies[..replies.size - 1], reply, road, work, area)
+  }
+}
