@@ -94,6 +94,7 @@ test "a hazard is still reported while the form can't be read" {
   entry = answered(:yes)
   mistaken = [
     Entry { ..entry, date: none },
+    Entry { ..entry, date: none, work: :pipe },
     Entry { ..entry, to: "15" },
     Entry { ..entry, second_offset: "110" },
     Entry { ..entry, from: "", to: "", first_offset: "", second_offset: "", date: none },
@@ -107,7 +108,6 @@ test "a hazard is left behind if what can be read puts the damage elsewhere" {
   undated = Entry { ..answered(:yes), date: none }
   moved = [
     Entry { ..undated, road: :quarry },
-    Entry { ..undated, work: :pipe },
     Entry { ..undated, from: "1.5", to: "2", first_offset: "" },
     Entry { ..undated, from: "", first_offset: "24", second_offset: "30" },
     Entry { ..undated, side: :left, first_offset: "" },

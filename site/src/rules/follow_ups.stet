@@ -19,11 +19,11 @@ pub fn questions(records: [Record], damage: Damage) -> List<Question> {
     }
   }
 
-  claim every hazard in safety.hazards_of(damage.work) { result.has(:hazard(hazard)) }
+  claim every hazard in safety.hazards_to_check(damage) { result.has(:hazard(hazard)) }
 
   // Nothing else is asked but what a record there depends on, and nothing is asked twice.
   claim every question in result {
-    (question is :hazard(hazard) and safety.hazards_of(damage.work).has(hazard))
+    (question is :hazard(hazard) and safety.hazards_to_check(damage).has(hazard))
       or any record in records {
         record.only_if == question
           and record.reaches(damage)
@@ -36,7 +36,7 @@ pub fn questions(records: [Record], damage: Damage) -> List<Question> {
     every earlier in 0..later { result[earlier] != result[later] }
   }
 
-  var asked = safety.hazards_of(damage.work).map(hazard => Question.hazard(hazard))
+  var asked = safety.hazards_to_check(damage).map(hazard => Question.hazard(hazard))
   for record in records {
     question = record.only_if else continue
     is_in_force = record.standing(damage) is :applies | :awaits_answer | :not_touched

@@ -6,9 +6,12 @@ import ./roads { Road }
 
 pub data Reply { question: Question, answer: Answer, road: Road, work: Work, area: Area }
 
-// A no has to have been said of all of this ground, and any other answer of some of it.
+// A no has to have been said of all of this ground, and any other answer of some of it. A danger
+// stays on its ground, whatever the damage there is called.
 pub spec fn Reply.holds_for(self, road: Road, work: Work, area: Area) -> Bool {
-  if @road != road or @work != work { return false }
+  if @road != road { return false }
+  if @question is :hazard(_) and @answer != :no { return @area.overlaps(area) }
+  if @work != work { return false }
   if @answer == :no { @area.contains(area) } else { @area.overlaps(area) }
 }
 
@@ -71,7 +74,7 @@ pub fn still_holding(
         reply.question == question
           and reply.answer == :yes
           and reply.road == road
-          and reply.work == work
+          and (reply.work == work or question is :hazard(_))
           and reply.area.overlaps(area)
       }
     }
@@ -81,7 +84,7 @@ pub fn still_holding(
   claim every reply in replies {
     if reply.answer == :yes
         and reply.road == road
-        and reply.work == work
+        and (reply.work == work or reply.question is :hazard(_))
         and reply.area.overlaps(area)
         and every other in replies { other.question != reply.question or other.answer == :yes } {
       result.get(reply.question) == Answer.yes
@@ -103,15 +106,13 @@ pub fn still_holding(
 
   var answers = Map<Question, Answer>()
   for reply in replies {
-    is_same_site = if reply.answer == :no {
-      reply.area.contains(area)
-    } else {
-      reply.area.overlaps(area)
+    is_same_site = match (reply.question, reply.answer) {
+      (_, :no) => reply.work == work and reply.area.contains(area)
+      (:hazard(_), _) => reply.area.overlaps(area)
+      (:driveway(_), _) => reply.work == work and reply.area.overlaps(area)
     }
 
-    if reply.road == road and reply.work == work and is_same_site {
-      answers[reply.question] = reply.answer
-    }
+    if reply.road == road and is_same_site { answers[reply.question] = reply.answer }
   }
 
   answers

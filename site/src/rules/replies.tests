@@ -1,16 +1,18 @@
 import ./fixtures { area, damage_at }
 
 const water = Question.hazard(:water)
+const driveway = Question.driveway(:okafor)
 
 fn after_change(
   answer: Answer,
   now: Area,
   road: Road = :mill_creek,
   work: Work = :ditch,
+  about: Question = water,
 ) -> Answer? {
   var replies = List<Reply>()
-  note(edit replies, damage_at(area(100, 200, 16, 24)), water, answer)
-  still_holding(replies, road, work, now).get(water)
+  note(edit replies, damage_at(area(100, 200, 16, 24)), about, answer)
+  still_holding(replies, road, work, now).get(about)
 }
 
 test "a no holds when the damage shrinks, but not when it grows" {
@@ -24,9 +26,18 @@ test "a yes holds until the damage has moved away" {
   expect after_change(:yes, area(200, 300, 16, 24)) is none
 }
 
-test "nothing carries over to another road or another kind of damage" (answer: Answer) {
-  expect after_change(answer, area(100, 200, 16, 24), road: :quarry) is none
-  expect after_change(answer, area(100, 200, 16, 24), work: :pipe) is none
+test "nothing carries over to another road" (answer: Answer, question: Question) {
+  expect after_change(answer, area(100, 200, 16, 24), road: :quarry, about: question) is none
+}
+
+test "only a danger, or a doubt about one, carries over to another kind of damage" {
+  same = area(100, 200, 16, 24)
+  expect after_change(:yes, same, work: :pipe) == Answer.yes
+  expect after_change(:unsure, same, work: :pipe) == Answer.unsure
+  expect after_change(:no, same, work: :pipe) is none
+  for answer in Answer.all {
+    expect after_change(answer, same, work: :pipe, about: driveway) is none
+  }
 }
 
 test "a new answer replaces the old one, and leaves the other questions alone" {

@@ -32,6 +32,21 @@ pub fn hazards_of(work: Work) -> List<Hazard> {
   }
 }
 
+// A hazard that was reported for another kind of damage is checked too, so it can be taken back.
+pub fn hazards_to_check(damage: Damage) -> List<Hazard> {
+  claim every hazard: Hazard {
+    result.has(hazard)
+      == (hazards_of(damage.work).has(hazard) or damage.answers.has(:hazard(hazard)))
+  }
+
+  claim every later in 0..result.size {
+    every earlier in 0..later { result[earlier] != result[later] }
+  }
+
+  usual = hazards_of(damage.work)
+  Hazard.all.filter(hazard => usual.has(hazard) or damage.answers.has(:hazard(hazard)))
+}
+
 pub fn advise(damage: Damage) -> Advice {
   // It takes just one foot on a lane or a shoulder.
   claim (result is :secure(true, _)) == any foot: Foot {
@@ -48,7 +63,7 @@ pub fn advise(damage: Damage) -> Advice {
   // A site is never called safe because a question was skipped.
   claim if result is :no_danger {
     damage.answer(:hazard(:other)) == :no
-      and every hazard in hazards_of(damage.work) { damage.answer(:hazard(hazard)) == :no }
+      and every hazard in hazards_to_check(damage) { damage.answer(:hazard(hazard)) == :no }
   }
 
   // A crew would learn to ignore an alarm that gave no reason.
@@ -56,7 +71,7 @@ pub fn advise(damage: Damage) -> Advice {
   claim if result is :secure_until_checked(open) {
     not open.is_empty() and every hazard: Hazard {
       open.has(hazard)
-        == (hazards_of(damage.work).has(hazard) and damage.answer(:hazard(hazard)) == :unsure)
+        == (hazards_to_check(damage).has(hazard) and damage.answer(:hazard(hazard)) == :unsure)
     }
   }
 
@@ -74,7 +89,7 @@ pub fn advise(damage: Damage) -> Advice {
   hazards = Hazard.all.filter(hazard => damage.answer(:hazard(hazard)) == :yes)
   if is_on_roadway or not hazards.is_empty() { return :secure(is_on_roadway, hazards) }
 
-  unchecked = hazards_of(damage.work).filter(hazard => damage.answer(:hazard(hazard)) != :no)
+  unchecked = hazards_to_check(damage).filter(hazard => damage.answer(:hazard(hazard)) != :no)
   if unchecked.is_empty() { :no_danger } else { :secure_until_checked(unchecked) }
 }
 

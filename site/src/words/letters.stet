@@ -42,7 +42,7 @@ fn wire_warning(found: Damage) -> Text {
   match found.answer(:hazard(:wires)) {
     :yes =>
       "KEEP AWAY from every part of the tree until the electric co-op says the wires are dead."
-    :unsure if found.work == :tree =>
+    :unsure if safety.hazards_to_check(found).has(:wires) =>
       "Keep away from the tree until it's known to be clear of wires."
     else => ""
   }
