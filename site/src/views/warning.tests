@@ -87,6 +87,15 @@ test "a reported danger outlasts a change to the kind of damage, until it's take
   expect safety_headline(tab) == "no danger to traffic reported"
 }
 
+test "a danger reported at one spot stays when the damage is stretched back from there" {
+  tab = open_tab("/")
+  tab.click("Fallen tree")
+  place(tab, "1.87", "")
+  answer(tab, "wires", "yes")
+  tab.type("To milepost", "1.86")
+  expect tab.texts(css(".safety p")) == ["There is a tree in the wires."]
+}
+
 test "every step is shown, with the wires first, in whatever order the answers came" {
   tab = open_tab("/")
   tab.click("Oak across the road")
