@@ -77,10 +77,10 @@ test "sliding keeps a spot a spot, and leaves mileposts that can't be read alone
   expect mistaken.slid_to(2.0) == mistaken
 }
 
-// The filled form, with the same answer given about each of a ditch's hazards.
-fn answered(answer: Answer) -> Entry {
-  :ready(damage) = filled.read() else panic("the form can't be read")
-  var entry = filled
+// The form, with the same answer given about each of a ditch's hazards.
+fn answered(answer: Answer, form: Entry = filled) -> Entry {
+  :ready(damage) = form.read() else panic("the form can't be read")
+  var entry = form
   for hazard in safety.hazards_of(:ditch) {
     replies.note(edit entry.replies, damage, :hazard(hazard), answer)
   }
@@ -130,4 +130,41 @@ test "one edge on the shoulder is enough, whatever else is missing" {
 test "a form that can't be read is never called safe" {
   expect answered(:no).advice() == :no_danger
   expect Entry { ..answered(:no), date: none }.advice() == unchecked
+}
+
+// A pair of fields, each holding one of the last three steps before the records end.
+type Step = Int where 0 <= it <= 2
+type Ends { first: Step, second: Step? }
+
+fn Ends.takes_in(self, step: Int) -> Bool {
+  second = @second else @first
+  min(@first, second) <= step <= max(@first, second)
+}
+
+fn Ends.shares_a_number(self, other: Ends) -> Bool {
+  [0, 1, 2].any(step => @takes_in(step) and other.takes_in(step))
+}
+
+fn retyped(form: Entry, along: Ends, across: Ends) -> Entry {
+  (posts, feet) = (["3.598", "3.599", "3.6"], ["90", "95", "100"])
+  Entry {
+    ..form,
+    from: posts[along.first],
+    to: along.second.map(step => posts[step]) else "",
+    first_offset: feet[across.first],
+    second_offset: across.second.map(step => feet[step]) else "",
+  }
+}
+
+test "a danger stays just while the form still names a place where it was reported" (
+  along: (Ends, Ends),
+  across: (Ends, Ends),
+) {
+  hazards: List<Hazard> = [:water, :undercut, :other]
+  is_same_site = along.0.shares_a_number(along.1) and across.0.shares_a_number(across.1)
+  for side in [Side.left, Side.right] {
+    reported = answered(:yes, form: retyped(Entry { ..filled, side }, along.0, across.0))
+    expect retyped(reported, along.1, across.1).advice()
+      == if is_same_site { Advice.secure(false, hazards) } else { :secure_until_checked(hazards) }
+  }
 }
