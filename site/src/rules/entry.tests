@@ -108,8 +108,8 @@ test "a hazard is left behind if what can be read puts the damage elsewhere" {
   undated = Entry { ..answered(:yes), date: none }
   moved = [
     Entry { ..undated, road: :quarry },
-    Entry { ..undated, from: "1.5", to: "2", first_offset: "" },
-    Entry { ..undated, from: "", first_offset: "24", second_offset: "30" },
+    Entry { ..undated, from: "1.501", to: "2", first_offset: "" },
+    Entry { ..undated, from: "", first_offset: "25", second_offset: "30" },
     Entry { ..undated, side: :left, first_offset: "" },
   ]
   for form in moved { expect form.advice() == unchecked }

@@ -30,6 +30,8 @@ pub fn Span.has(self, at: Int) -> Bool { @from <= at < @to }
 
 pub fn Span.overlaps(self, other: Span) -> Bool { @from < other.to and other.from < @to }
 
+pub fn Span.meets(self, other: Span) -> Bool { @from <= other.to and other.from <= @to }
+
 pub fn Span.contains(self, other: Span) -> Bool { @from <= other.from and other.to <= @to }
 
 pub data Area { along: Span, across: Span }
@@ -62,6 +64,11 @@ pub fn Area.overlaps(self, other: Area) -> Bool {
     == (@along.overlaps(other.along) and @across.overlaps(other.across))
 
   @along.overlaps(other.along) and @across.overlaps(other.across)
+}
+
+// Whether they overlap, or just share an edge or a corner.
+pub fn Area.meets(self, other: Area) -> Bool {
+  @along.meets(other.along) and @across.meets(other.across)
 }
 
 pub fn Area.contains(self, other: Area) -> Bool {

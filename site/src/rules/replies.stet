@@ -7,10 +7,11 @@ import ./roads { Road }
 pub data Reply { question: Question, answer: Answer, road: Road, work: Work, area: Area }
 
 // A no has to have been said of all of this ground, and any other answer of some of it. A danger
-// stays on its ground, whatever the damage there is called.
+// stays on its ground, whatever the damage there is called. Its edges count too, since a spot
+// shares no foot with a stretch that ends there.
 pub spec fn Reply.holds_for(self, road: Road, work: Work, area: Area) -> Bool {
   if @road != road { return false }
-  if @question is :hazard(_) and @answer != :no { return @area.overlaps(area) }
+  if @question is :hazard(_) and @answer != :no { return @area.meets(area) }
   if @work != work { return false }
   if @answer == :no { @area.contains(area) } else { @area.overlaps(area) }
 }
@@ -74,8 +75,8 @@ pub fn still_holding(
         reply.question == question
           and reply.answer == :yes
           and reply.road == road
-          and (reply.work == work or question is :hazard(_))
-          and reply.area.overlaps(area)
+          and reply.area.meets(area)
+          and (question is :hazard(_) or (reply.work == work and reply.area.overlaps(area)))
       }
     }
   }
@@ -108,7 +109,7 @@ pub fn still_holding(
   for reply in replies {
     is_same_site = match (reply.question, reply.answer) {
       (_, :no) => reply.work == work and reply.area.contains(area)
-      (:hazard(_), _) => reply.area.overlaps(area)
+      (:hazard(_), _) => reply.area.meets(area)
       (:driveway(_), _) => reply.work == work and reply.area.overlaps(area)
     }
 

@@ -23,7 +23,8 @@ test "a no holds when the damage shrinks, but not when it grows" {
 
 test "a yes holds until the damage has moved away" {
   expect after_change(:yes, area(199, 300, 16, 24)) == Answer.yes
-  expect after_change(:yes, area(200, 300, 16, 24)) is none
+  expect after_change(:yes, area(200, 300, 16, 24)) == Answer.yes
+  expect after_change(:yes, area(201, 300, 16, 24)) is none
 }
 
 test "nothing carries over to another road" (answer: Answer, question: Question) {
