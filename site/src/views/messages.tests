@@ -47,6 +47,15 @@ test "a neighbor isn't told that it's her job on a guess" {
   expect copied_for(tab, "Okafor Farm").contains("your job")
 }
 
+test "nor on a yes about damage that has since been cut short of her driveway" {
+  tab = open_tab("/")
+  answer(tab, "driveway", "yes")
+  tab.type("To milepost", "2.356")
+  expect not copied_for(tab, "Okafor Farm").contains("your job")
+  tab.type("To milepost", "2.5")
+  expect copied_for(tab, "Okafor Farm").contains("your job")
+}
+
 test "a danger is the first thing in every message" {
   tab = open_tab("/")
   expect tab.texts(css(".letter"))
