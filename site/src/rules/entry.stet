@@ -4,6 +4,7 @@ import time { Date }
 import ./damage { Answer, Damage, Hazard, Question, Work }
 import ./ground { Area, Foot, Side, Span }
 import ./mileposts { Milepost }
+import ./parties { Party }
 import ./replies { Reply }
 import ./roads { Road, max_offset }
 import ./safety { Advice }
@@ -56,6 +57,19 @@ pub fn Entry.read(self) -> Reading {
     every question: Question {
       damage.answers.get(question)
         == replies.answer_for(@replies, question, @road, @work, damage.area)
+    }
+  }
+
+  // Nobody said which foot touches a driveway, so that yes needs all of its ground still damaged.
+  claim if result is :ready(damage) {
+    every holder: Party {
+      if damage.answer(:driveway(holder)) == :yes {
+        any reply in @replies {
+          (reply.question, reply.answer) == (Question.driveway(holder), Answer.yes)
+            and (reply.road, reply.work) == (@road, @work)
+            and every foot: Foot { damage.area.has(foot) or not reply.area.has(foot) }
+        }
+      }
     }
   }
 
