@@ -6,14 +6,18 @@ import ./roads { Road }
 
 pub data Reply { question: Question, answer: Answer, road: Road, work: Work, area: Area }
 
-// A no has to have been said of all of this ground, and any other answer of some of it. A danger
-// stays on its ground, whatever the damage there is called. Its edges count too, since a spot
-// shares no foot with a stretch that ends there.
 pub spec fn Reply.holds_for(self, road: Road, work: Work, area: Area) -> Bool {
   if @road != road { return false }
-  if @question is :hazard(_) and @answer != :no { return @area.meets(area) }
-  if @work != work { return false }
-  if @answer == :no { @area.contains(area) } else { @area.overlaps(area) }
+
+  // A no has to have been said of all of this damage.
+  if @answer == :no { return @work == work and @area.contains(area) }
+
+  // A danger stays on its ground, whatever the damage there is called. The edges count too, since a
+  // spot shares no foot with a stretch that ends there.
+  if @question is :hazard(_) { return @area.meets(area) }
+
+  // Any part that's cut off could be the one that touched the driveway.
+  @work == work and area.contains(@area)
 }
 
 // `note` keeps one reply to each question, but a saved job could have more. The latest counts.
@@ -76,16 +80,17 @@ pub fn still_holding(
           and reply.answer == :yes
           and reply.road == road
           and reply.area.meets(area)
-          and (question is :hazard(_) or (reply.work == work and reply.area.overlaps(area)))
+          and (question is :hazard(_) or (reply.work == work and area.contains(reply.area)))
       }
     }
   }
 
-  // No yes is lost while any of its ground is still damaged, unless another reply contradicts it.
+  // No danger is lost while any of its ground is still damaged, nor any yes while all of it is,
+  // unless another reply contradicts it.
   claim every reply in replies {
     if reply.answer == :yes
         and reply.road == road
-        and (reply.work == work or reply.question is :hazard(_))
+        and (reply.question is :hazard(_) or (reply.work == work and area.contains(reply.area)))
         and reply.area.overlaps(area)
         and every other in replies { other.question != reply.question or other.answer == :yes } {
       result.get(reply.question) == Answer.yes
@@ -110,7 +115,7 @@ pub fn still_holding(
     is_same_site = match (reply.question, reply.answer) {
       (_, :no) => reply.work == work and reply.area.contains(area)
       (:hazard(_), _) => reply.area.meets(area)
-      (:driveway(_), _) => reply.work == work and reply.area.overlaps(area)
+      (:driveway(_), _) => reply.work == work and area.contains(reply.area)
     }
 
     if reply.road == road and is_same_site { answers[reply.question] = reply.answer }

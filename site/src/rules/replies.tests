@@ -21,7 +21,13 @@ test "a no holds when the damage shrinks, but not when it grows" {
   expect after_change(:no, area(100, 200, 15, 24)) is none
 }
 
-test "a yes holds until the damage has moved away" {
+test "a yes about a driveway holds when the damage grows, but not when it shrinks" {
+  expect after_change(:yes, area(99, 300, 16, 25), about: driveway) == Answer.yes
+  expect after_change(:yes, area(100, 199, 16, 24), about: driveway) is none
+  expect after_change(:yes, area(100, 200, 17, 30), about: driveway) is none
+}
+
+test "a yes about a hazard holds until the damage has moved away" {
   expect after_change(:yes, area(199, 300, 16, 24)) == Answer.yes
   expect after_change(:yes, area(200, 300, 16, 24)) == Answer.yes
   expect after_change(:yes, area(201, 300, 16, 24)) is none
