@@ -21,3 +21,11 @@ test "the page says so when the date makes no difference" {
   tab.click("Camp gate pipe")
   expect tab.is_visible("It stays the same for at least a year from Mar 1, 2027.")
 }
+
+test "a look at the spring doesn't take a winter washout from the town" {
+  tab = open_tab("/")
+  tab.click("See it on Apr 16, 2027")
+  letter = css(".tint-town .letter")
+  expect tab.has_text(letter, "on Mar 1, 2027, a county crew found")
+  expect tab.has_text(letter, "AG-11, Winter plow turnaround")
+}
