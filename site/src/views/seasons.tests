@@ -1,4 +1,5 @@
 import test_tabs { css, open_tab }
+import ../county/examples { Example }
 import ../driving { responsible }
 
 with test_tabs
@@ -28,4 +29,22 @@ test "a look at the spring doesn't take a winter washout from the town" {
   letter = css(".tint-town .letter")
   expect tab.has_text(letter, "on Mar 1, 2027, a county crew found")
   expect tab.has_text(letter, "AG-11, Winter plow turnaround")
+}
+
+test "no button in the outlook changes the job, its answer or its messages" {
+  set_time_limit(120s)
+  tab = open_tab("/")
+  told = css(".answer, .messages, .layers")
+  var presses = 0
+  for example in Example.all {
+    tab.click(example.title)
+    before = (tab.stored(:session, "job"), tab.texts(told))
+    for row in 1..=tab.count(css(".turn")) {
+      tab.click(css(".turn:nth-of-type({row}) button"))
+      presses += 1
+      expect (tab.stored(:session, "job"), tab.texts(told)) == before
+    }
+  }
+
+  expect presses > 0
 }
