@@ -14,3 +14,4 @@
   column-gap: 0.6rem;
   margin: 0;
 }
+.preview { margin: 0; padding-inline-start: 2rem; font-size: 0.875rem }

@@ -1,10 +1,10 @@
 // Tells the foreman when the answer would be different, as seasons and terms begin and end.
 import ../county/book
-import ../job
 import ../rules/damage { Damage }
-import ../rules/entry { Entry }
 import ../rules/outlook { Turn }
+import ../rules/portions
 import ../words/english
+import ../words/places
 import ../words/reasons
 
 pub view Seasons(found: Damage) {
@@ -15,11 +15,12 @@ pub view Seasons(found: Damage) {
     if @turns.is_empty() {
       <p class="note">"It stays the same for at least a year from {english.date(found.date)}."</p>
     }
-    for at, turn in @turns key at { <Change turn={turn}/> }
+    for at, turn in @turns key at { <Change turn={turn} found={found}/> }
   </section>
 }
 
-view Change(turn: Turn) {
+view Change(turn: Turn, found: Damage) {
+  var is_open = false
   live day = english.date(turn.date)
 
   <div class="turn tint-{turn.record.party.name}" class.ends={not turn.begins}>
@@ -33,9 +34,20 @@ view Change(turn: Turn) {
     <button
       class="small"
       aria-label="See it on {@day}"
-      on.click={job.swap_in(Entry { ..job.form, date: turn.date }, "Date set to {@day}.")}
+      aria-expanded={@is_open}
+      on.click={@is_open = not @is_open}
     >
       "See it"
     </button>
   </div>
+  if @is_open {
+    <ul class="preview" aria-label="If it were found on {@day}">
+      for at, portion in portions.divide(book.all, Damage { ..found, date: turn.date }) key at {
+        <li>
+          <b>{reasons.who(portion.ruling)}</b>
+          <span class="note">" {places.in_full(found.road, portion.area)}"</span>
+        </li>
+      }
+    </ul>
+  }
 }

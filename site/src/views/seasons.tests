@@ -1,6 +1,5 @@
 import test_tabs { css, open_tab }
 import ../county/examples { Example }
-import ../driving { responsible }
 
 with test_tabs
 
@@ -13,8 +12,14 @@ test "the field drain falls into dispute each spring" {
     "AG-15, Spring tile flushing (Yoder) no longer applies.",
   ]
   tab.click("See it on Apr 1, 2027")
-  expect tab.value("Date found") == "2027-04-01"
-  expect responsible(tab)[1] == "Disputed: Drainage or Yoder"
+  expect tab.texts(css(".preview li")) == [
+    "Drainage District 9 MP 0.720–0.750, 18–30 ft north of center (158 × 12 ft)",
+    "Disputed: Drainage or Yoder MP 0.750–0.800, 18–30 ft north of center (264 × 12 ft)",
+    "Drainage District 9 MP 0.800–0.900, 18–30 ft north of center (528 × 12 ft)",
+    "Harlow County Highways MP 0.900–0.930, 18–30 ft north of center (158 × 12 ft)",
+  ]
+  tab.click("See it on Apr 1, 2027")
+  expect tab.count(css(".preview li")) == 0
 }
 
 test "the page says so when the date makes no difference" {
