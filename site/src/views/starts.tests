@@ -55,3 +55,12 @@ test "pressing New job twice doesn't lose the way back" {
   tab.click("Undo")
   expect tab.value("From milepost") == "2.34"
 }
+
+test "nor does a look at a second example" {
+  tab = open_tab("/")
+  place(tab, "3", "3.1")
+  tab.click("Oak across the road")
+  tab.click("Camp gate pipe")
+  tab.click("Undo")
+  expect tab.value("From milepost") == "3"
+}
