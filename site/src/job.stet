@@ -42,9 +42,26 @@ pub fn swap_in(take other: Entry, notice: Str) {
   @saved.set(other)
 }
 
+// A slide is a run of swaps, and so is a look through the examples. One Undo takes back the run.
+pub fn browse_to(take other: Entry, notice: Str) {
+  if other == @form { return }
+  if offer_undo.running and @last_offer is some(offer) and offer.notice == notice {
+    offer_undo(offer.before, notice)
+  } else {
+    offer_undo(@form, notice)
+  }
+
+  @saved.set(other)
+}
+
+data Offer { before: Entry, notice: Text }
+
+var last_offer: Offer? = none
+
 action offer_undo(before: Entry, notice: Text) {
   restart if running
 
+  @last_offer = Offer { before, notice }
   if await toasts.show_with_button(notice, "Undo") { @saved.set(before) }
 }
 

@@ -46,7 +46,9 @@ test "Undo never reaches back past a change that was left to stand" {
   tab = open_tab("/")
   for shortcut in [Shortcut.example, Shortcut.record, Shortcut.slider, Shortcut.map] {
     use(tab, shortcut, 1)
+    tab.hover(css("h1"))  // A toast stays for as long as the pointer rests on it.
     wait(11s)
+    expect not tab.is_visible("Undo")
     kept = saved_job(tab)
     use(tab, shortcut, 2)
     tab.click("Undo")

@@ -13,7 +13,7 @@ pub view Starts() {
     for example in Example.all {
       <button
         class="small example"
-        on.click={job.swap_in(example.entry(job.today()), "Example loaded.")}
+        on.click={job.browse_to(example.entry(job.today()), "Example loaded.")}
       >
         {example.title}
       </button>
