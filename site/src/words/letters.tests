@@ -1,8 +1,9 @@
 import ../county/book
 import ../county/examples { Example }
-import ../rules/damage { Answer }
-import ../rules/fixtures { date }
+import ../rules/damage { Answer, Question }
+import ../rules/fixtures { area, damage_at, date, record_for }
 import ../rules/follow_ups
+import ../rules/records { Record }
 
 // The example's damage, once for each way of answering its questions.
 fn every_telling(example: Example) -> List<Damage> {
@@ -62,4 +63,25 @@ test "however an example is answered, each message opens with its dangers" {
         == (found.work == :tree and wires == :unsure)
     }
   }
+}
+
+fn permit(id: Str, party: Party, question: Question) -> Record {
+  Record { ..record_for(party, :permit), id, only_if: question }
+}
+
+// All the messages about one foot of the Okafors' land, which has these permits on it.
+fn told_of(permits: [Record], answers: Map<Question, Answer> = Map()) -> Text {
+  found = Damage { ..damage_at(area(0, 1, 20, 21)), answers }
+  shares = portions.divide([record_for(:okafor, :deed)] + permits, found)
+  notices.for_portions(shares).map(notice => write(notice, found, shares)).join("\n")
+}
+
+test "an owner isn't told that it touches her own driveway before anyone has said so" {
+  letter = told_of([permit("DP-1", :okafor, :driveway(:okafor))])
+  expect letter.contains("your job") and not letter.contains("It touches")
+}
+
+test "a permit that waits on water isn't said to wait on the wires" {
+  letter = told_of([permit("WP-1", :drainage, :hazard(:water))])
+  expect letter.contains("isn't known yet") and not letter.contains("wires")
 }
