@@ -85,3 +85,27 @@ test "a permit that waits on water isn't said to wait on the wires" {
   letter = told_of([permit("WP-1", :drainage, :hazard(:water))])
   expect letter.contains("isn't known yet") and not letter.contains("wires")
 }
+
+test "whatever two permits wait on, a message says only what's been answered" {
+  (wires, water) = (Question.hazard(:wires), Question.hazard(:water))
+  driveway = Question.driveway(:okafor)
+  pairs = [(driveway, wires), (driveway, water), (wires, water), (wires, driveway)]
+  for (first, second) in pairs {
+    for holder in [Party.okafor, Party.electric] {
+      permits = [permit("P-1", :okafor, first), permit("P-2", holder, second)]
+      for (one, other) in Answer.all.flat_map(one => Answer.all.map(other => (one, other))) {
+        answers = Map.of([(first, one), (second, other)], pair => pair)
+        letter = told_of(permits, answers: answers)
+        is_assigned = letter.contains("your job")
+        expect letter.contains("keep up (P-1") == (is_assigned and one == :yes)
+        expect letter.contains("keep up (P-2") == (is_assigned and other == :yes)
+
+        (_, some(rest)) = letter.cut_text("isn't known yet") else continue
+        unknown = rest.cut_text(". ").0
+        for (question, thing) in [(wires, "the wires"), (driveway, "the Okafor driveway")] {
+          expect unknown.contains(thing) == (answers.get(question) == Answer.unsure)
+        }
+      }
+    }
+  }
+}
