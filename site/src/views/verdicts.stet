@@ -12,7 +12,7 @@ pub view Verdicts(found: Damage, shares: [Portion]) {
         <Pin number={at + 1} verdict={portion.ruling.verdict}/>
         <div>
           <h3>{reasons.who(portion.ruling)}</h3>
-          <p class="why">{reasons.why(portion.ruling)}</p>
+          <p class="why">{reasons.why(portion.ruling, found)}</p>
         </div>
         <p class="place">
           <b>"{places.along(portion.area.along)} · {places.size(portion.area)}"</b>

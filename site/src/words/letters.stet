@@ -58,7 +58,7 @@ fn listing(heading: Str, positions: [Int], found: Damage, shares: [Portion]) -> 
   if positions.is_empty() { return "" }
   lines = positions.map(at => {
     portion = shares[at]
-    "• {places.in_full(found.road, portion.area)}. {reasons.why(portion.ruling)}"
+    "• {places.in_full(found.road, portion.area)}. {reasons.why(portion.ruling, found)}"
   })
 
   "{heading}\n{lines.join("\n")}"

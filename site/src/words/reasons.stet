@@ -40,24 +40,25 @@ pub fn who(decision: Ruling) -> Text {
   }
 }
 
-pub fn why(decision: Ruling) -> Text {
+pub fn why(decision: Ruling, found: Damage) -> Text {
+  applying = decision.basis.filter(record => record.standing(found) == :applies)
+  waiting = decision.basis.filter(record => record.standing(found) == :awaits_answer)
   rivals = decision.basis.map(record => "{record.id} ({record.party.short})")
   match decision.verdict {
-    :assigned(_) => decision.basis.map(grounds).join(" ")
+    :assigned(_) => applying.map(grounds).join(" ")
     :disputed(:no_record) => "No right-of-way or deed covers this ground."
     :disputed(:conflict) =>
       "{english.list(rivals)} {if rivals.size == 2 { "both" } else { "all" }} cover this ground."
-    :disputed(:unanswered) => "It isn't known yet whether this touches {open_questions(decision)}. That decides between {english.list(rivals)}."
+    :disputed(:unanswered) => "It isn't known yet whether this touches {waiting.map(thing_permitted).join(" or ")}. That decides between {english.list(rivals)}."
   }
 }
 
-fn open_questions(decision: Ruling) -> Text {
-  things = decision.basis.filter_map(record => record.only_if).map(question => match question {
-    :driveway(holder) => "the {holder.short} driveway"
-    :hazard(_) => "the wires"
-  })
-
-  things.join(" or ")
+fn thing_permitted(record: Record) -> Text {
+  match record.only_if {
+    some(:driveway(holder)) => "the {holder.short} driveway"
+    some(:hazard(:wires)) => "the wires"
+    else => "what {record.id} covers"
+  }
 }
 
 fn grounds(record: Record) -> Text {

@@ -1,4 +1,5 @@
 import ../county/book
+import ../rules/fixtures { area, damage_at }
 
 fn filed(id: Str) -> Record {
   book.all.first_where(record => record.id == id) else panic("no such record")
@@ -14,5 +15,6 @@ expect work(filed("RW-101")) == "all work"
 test "a conflict names both parties and both records" {
   conflict = Ruling { verdict: :disputed(:conflict), basis: [filed("RW-102"), filed("RW-103")] }
   expect who(conflict) == "Disputed: County or Town"
-  expect why(conflict) == "RW-102 (County) and RW-103 (Town) both cover this ground."
+  found = damage_at(area(12_672, 12_725, 17, 27))
+  expect why(conflict, found) == "RW-102 (County) and RW-103 (Town) both cover this ground."
 }
