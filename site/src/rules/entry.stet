@@ -147,7 +147,6 @@ pub proof fn mistakes_drop_no_hazard(good: Entry, spoiled: Entry, hazard: Hazard
   last = Foot { along: known.along.to - 1, across: known.across.to - 1 }
   typed.mistakes_rule_out_no_foot(good, spoiled, first)
   typed.mistakes_rule_out_no_foot(good, spoiled, last)
-  prove known.has(first) and known.has(last)
   replies.yes_holds_as_it_grows(
     good.replies,
     :hazard(hazard),

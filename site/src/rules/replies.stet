@@ -143,6 +143,7 @@ pub proof fn yes_holds_as_it_grows(
   }
 }
 
+// With one reply to each question, none can hide another.
 pub proof fn only_reply_counts(replies: [Reply], reply: Reply, road: Road, work: Work, area: Area) {
   require has_one_for_each_question(replies)
   claim if replies.has(reply) and reply.holds_for(road, work, area) {
