@@ -20,3 +20,21 @@ pub fn rule_out_hazards(tab: BrowserTab) {
 pub fn safety_headline(tab: BrowserTab) -> Text {
   tab.texts(css(".safety h2")).join("").lower_ascii()
 }
+
+// This tree is in the wires, but off the road, on the town's ground and outside the co-op's permit.
+pub fn enter_tree_in_wires(tab: BrowserTab) {
+  tab.click("Fallen tree")
+  place(tab, "3", "3.005")
+  tab.type("Feet from center", "18")
+  tab.type("Out to (feet)", "26")
+  answer(tab, "wires", "yes")
+}
+
+pub fn answers_shown(tab: BrowserTab) -> List<Text> {
+  tab.texts(css(".question label:has(:checked)"))
+}
+
+pub fn is_told_to_call_911(tab: BrowserTab) -> Bool {
+  first_step = tab.texts(css(".safety li")).first() else return false
+  safety_headline(tab) == "secure the site first" and first_step.contains("call 911")
+}

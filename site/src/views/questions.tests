@@ -1,5 +1,7 @@
 import test_tabs { css, open_tab }
-import ../driving { answer, place, responsible }
+import ../driving {
+  answer, answers_shown, enter_tree_in_wires, is_told_to_call_911, place, responsible,
+}
 
 with test_tabs
 
@@ -32,4 +34,40 @@ test "a tree in the wires is the co-op's" {
   place(tab, "1.5", "1.505")
   answer(tab, "wires", "yes")
   expect responsible(tab) == ["Pine Fork Electric Co-op", "Harlow County Highways"]
+}
+
+test "a tree is still in the wires when its mileposts, side and road are corrected" {
+  tab = open_tab("/")
+  enter_tree_in_wires(tab)
+  place(tab, "3.01", "3.015")
+  expect is_told_to_call_911(tab)
+  tab.click("north side")
+  expect is_told_to_call_911(tab)
+  tab.type("Road", "Quarry Road")
+  expect is_told_to_call_911(tab) and responsible(tab) == []
+  place(tab, "2", "2.005")
+  expect is_told_to_call_911(tab)
+  expect answers_shown(tab) == ["Yes", "Not sure", "Not sure"]
+}
+
+test "a reported danger keeps its question while the form can't be read" {
+  tab = open_tab("/")
+  enter_tree_in_wires(tab)
+  tab.type("From milepost", "")
+  expect tab.texts(css(".question p")) == ["Is it touching or pulling down any wires?"]
+  expect answers_shown(tab) == ["Yes"]
+  answer(tab, "wires", "unsure")
+  expect tab.texts(css(".safety p")) == ["Not yet ruled out: a tree in the wires."]
+  answer(tab, "wires", "yes")
+  tab.type("From milepost", "3.1")
+  expect is_told_to_call_911(tab)
+}
+
+test "a press on Not sure is an answer, though every question starts there" {
+  tab = open_tab("/")
+  tab.click("Fallen tree")
+  answer(tab, "wires", "unsure")
+  tab.click("Pothole")
+  answer(tab, "other way", "no")
+  expect tab.texts(css(".safety p")) == ["Not yet ruled out: a tree in the wires."]
 }
