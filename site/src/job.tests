@@ -62,3 +62,21 @@ test "Undo never reaches back past a change that was left to stand" {
     expect saved_job(tab) == answered
   }
 }
+
+test "a danger and a doubt outlast a slide or a drag, and stay behind when another job begins" {
+  set_time_limit(120s)
+  tab = open_tab("/")
+  driving.enter_tree_in_wires(tab)
+  driving.answer(tab, "still fall", "unsure")
+  tab.click("Pothole")  // Neither question would be asked of a pothole.
+  reported: List<Text> = ["Yes", "Not sure", "Not sure"]
+  for shortcut in Shortcut.all {
+    use(tab, shortcut, 1)
+    is_same_job = shortcut is :slider | :map
+    expect driving.is_told_to_call_911(tab) == is_same_job
+    expect (driving.answers_shown(tab) == reported) == is_same_job
+    tab.click("Undo")
+    expect tab.value("From milepost") == "3"
+    expect driving.is_told_to_call_911(tab) and driving.answers_shown(tab) == reported
+  }
+}

@@ -123,12 +123,11 @@ pub fn Entry.advice(self) -> Advice {
   safety.advise_so_far(@reaches_roadway(), answers)
 }
 
-// Whatever the damage is now called, a danger that was reported on any foot of it is in the advice,
-// and a doubt about one keeps the site from being called safe.
-pub proof fn no_report_is_ignored(form: Entry, reply: Reply, hazard: Hazard, foot: Foot) {
+// Whatever the fields now hold, a danger that was reported is in the advice, and a doubt about one
+// keeps the site from being called safe.
+pub proof fn no_report_is_ignored(form: Entry, reply: Reply, hazard: Hazard) {
   require form.replies.has(reply) and replies.has_one_for_each_question(form.replies)
-  require reply.question == :hazard(hazard) and reply.road == form.road
-  require reply.area.has(foot) and typed.could_include(form, foot)
+  require reply.question == :hazard(hazard)
   claim if reply.answer == :yes { form.advice().names(hazard) }
   claim if reply.answer == :unsure { form.advice() is not :no_danger }
 
