@@ -72,6 +72,16 @@ test "a job and its answers outlast a reload, but another tab has its own" {
   expect open_tab("/").value("From milepost") == "2.34"
 }
 
+test "a job that the first version saved still opens, with its answers" {
+  tab = open_tab("/")
+  fields = `"work":"tree","road":"mill_creek","from":"3","to":"3.005","side":"right","first_offset":"18","second_offset":"26","date":"2027-03-01"`
+  reply = `"question":{"hazard":"wires"},"answer":"no","road":"mill_creek","work":"tree","area":{"along":{"from":15840,"to":15866},"across":{"from":18,"to":26}}`
+  tab.store(:session, "job", "\{{fields},\"replies\":[\{{reply}}]}")
+  tab.reload()
+  expect responsible(tab) == ["Town of Alder"]
+  expect driving.answers_shown(tab) == ["No", "Not sure", "Not sure"]
+}
+
 test "the page works when nothing can be saved" {
   tab = open_tab("/")
   tab.set_storage_full(true)

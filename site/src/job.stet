@@ -7,8 +7,8 @@ import ./county/book
 import ./county/examples { Example }
 import ./rules/damage { Answer, Damage, Question }
 import ./rules/entry { Entry, Problem }
+import ./rules/follow_ups
 import ./rules/portions { Portion }
-import ./rules/replies
 
 var opened_on = today()
 
@@ -20,6 +20,14 @@ live reading = @form.read()
 pub live found: Damage? = if @reading is :ready(ready) { ready } else { none }
 pub live problem: Problem? = if @reading is :unfinished(unfinished) { unfinished } else { none }
 pub live advice = @form.advice()
+
+pub live answers = @form.answers()
+
+pub live questions = if @found is some(found) {
+  follow_ups.questions(book.all, found)
+} else {
+  follow_ups.questions_so_far(@answers)
+}
 
 pub live shares: List<Portion> = if @found is some(found) {
   portions.divide(book.all, found)
@@ -66,8 +74,8 @@ action offer_undo(before: Entry, notice: Text) {
 }
 
 pub fn answer(question: Question, given: Answer) {
-  about = @found else return
+  if @answers.get(question) == given { return }
   var answered = @form
-  replies.note(edit answered.replies, about, question, given)
+  answered.answer(question, given)
   fill_in(answered)
 }

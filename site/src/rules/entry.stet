@@ -67,7 +67,8 @@ pub fn Entry.read(self) -> Reading {
         any reply in @replies {
           (reply.question, reply.answer) == (Question.driveway(holder), Answer.yes)
             and (reply.road, reply.work) == (@road, @work)
-            and every foot: Foot { damage.area.has(foot) or not reply.area.has(foot) }
+            and reply.area is some(asked_about)
+            and every foot: Foot { damage.area.has(foot) or not asked_about.has(foot) }
         }
       }
     }
@@ -85,8 +86,7 @@ pub fn Entry.read(self) -> Reading {
   area = (Area { along: @along(), across: @across() }) catch problem { return :unfinished(problem) }
   date =
     @date else return :unfinished(Problem { field: :date, advice: "Enter the date it was found." })
-  answers = replies.still_holding(@replies, @road, @work, area)
-  :ready(Damage { road: @road, area, work: @work, date, answers })
+  :ready(Damage { road: @road, area, work: @work, date, answers: @answers() })
 }
 
 // Every form gets advice, since a wire is just as live while a field has a mistake in it.
@@ -101,11 +101,17 @@ pub fn Entry.advice(self) -> Advice {
     result is not :no_danger
   }
 
-  // A hazard is named just when its yes holds somewhere that the damage could be.
+  // A hazard is named just when its answer is yes.
   claim every hazard: Hazard {
     result.names(hazard)
-      == (replies.answer_for(@replies, :hazard(hazard), @road, @work, @possible_ground())
-        == Answer.yes)
+      == (replies.answer_for(@replies, :hazard(hazard), @road, @work, @area()) == Answer.yes)
+  }
+
+  // None is made up.
+  claim every hazard: Hazard {
+    if result.names(hazard) {
+      any reply in @replies { reply.question == :hazard(hazard) and reply.answer == :yes }
+    }
   }
 
   claim result.puts_wires_first()
@@ -119,8 +125,7 @@ pub fn Entry.advice(self) -> Advice {
   }
 
   if @read() is :ready(damage) { return safety.advise(damage) }
-  answers = replies.still_holding(@replies, @road, @work, @possible_ground())
-  safety.advise_so_far(@reaches_roadway(), answers)
+  safety.advise_so_far(@reaches_roadway(), @answers())
 }
 
 // Whatever the fields now hold, a danger that was reported is in the advice, and a doubt about one
@@ -131,41 +136,43 @@ pub proof fn no_report_is_ignored(form: Entry, reply: Reply, hazard: Hazard) {
   claim if reply.answer == :yes { form.advice().names(hazard) }
   claim if reply.answer == :unsure { form.advice() is not :no_danger }
 
-  replies.only_reply_counts(form.replies, reply, form.road, form.work, form.possible_ground())
+  replies.only_reply_counts(form.replies, reply, form.road, form.work, form.area())
 }
 
-// However many of a good form's fields are spoiled, no hazard drops out of its advice.
-pub proof fn mistakes_drop_no_hazard(good: Entry, spoiled: Entry, hazard: Hazard) {
-  require good.read() is :ready(_) and typed.differs_by_mistakes(spoiled, good)
-  require replies.has_one_for_each_question(good.replies)
-  claim if good.advice().names(hazard) { spoiled.advice().names(hazard) }
+// No change to the fields, even one that spoils them, adds a hazard to the advice or drops one.
+pub proof fn fields_change_no_hazard(before: Entry, after: Entry, hazard: Hazard) {
+  require after.replies == before.replies and replies.has_one_for_each_question(before.replies)
+  claim after.advice().names(hazard) == before.advice().names(hazard)
 
-  // A mistake can only widen the ground where the damage could be.
-  (known, possible) = (good.possible_ground(), spoiled.possible_ground())
-  first = Foot { along: known.along.from, across: known.across.from }
-  last = Foot { along: known.along.to - 1, across: known.across.to - 1 }
-  typed.mistakes_rule_out_no_foot(good, spoiled, first)
-  typed.mistakes_rule_out_no_foot(good, spoiled, last)
-  replies.yes_holds_as_it_grows(
-    good.replies,
-    :hazard(hazard),
-    good.road,
-    good.work,
-    known,
-    possible,
-  )
+  yes = (Question.hazard(hazard), Answer.yes)
+  if before.replies.first_where(reply => (reply.question, reply.answer) == yes) is some(report) {
+    no_report_is_ignored(before, report, hazard)
+    no_report_is_ignored(after, report, hazard)
+  }
 }
 
-// Where the damage could turn out to be, once the fields that can't be read are corrected.
-fn Entry.possible_ground(self) -> Area {
-  claim every foot: Foot { result.has(foot) == typed.could_include(self, foot) }
+// The answers that hold for the form as it now stands, whether or not it can be read.
+pub fn Entry.answers(self) -> Map<Question, Answer> {
+  replies.still_holding(@replies, @road, @work, @area())
+}
 
-  whole_side = Span {
-    from: if @side == :right { 0 } else { -max_offset },
-    to: if @side == :left { 0 } else { max_offset },
+pub fn Entry.answer(edit self, question: Question, given: Answer) {
+  claim self == Entry { ..old self, replies: @replies }
+  claim @answers().get(question) == given
+
+  // It's about this damage alone.
+  claim every reply in @replies {
+    if reply.question == question {
+      (reply.answer, reply.road, reply.work, reply.area) == (given, @road, @work, @area())
+    }
   }
 
-  Area { along: @along() catch _ { @road.end_to_end() }, across: @across() catch _ { whole_side } }
+  reply = Reply { question, answer: given, road: @road, work: @work, area: @area() }
+  replies.note(edit @replies, reply)
+}
+
+fn Entry.area(self) -> Area? {
+  (Area { along: @along(), across: @across() }) catch _ { return none }
 }
 
 // Damage on both sides crosses the lanes. On one side, either of its edges is enough to tell.

@@ -79,11 +79,8 @@ test "sliding keeps a spot a spot, and leaves mileposts that can't be read alone
 
 // The form, with the same answer given about each of a ditch's hazards.
 fn answered(answer: Answer, form: Entry = filled) -> Entry {
-  :ready(damage) = form.read() else panic("the form can't be read")
   var entry = form
-  for hazard in safety.hazards_of(:ditch) {
-    replies.note(edit entry.replies, damage, :hazard(hazard), answer)
-  }
+  for hazard in safety.hazards_of(:ditch) { entry.answer(:hazard(hazard), answer) }
 
   entry
 }
@@ -104,7 +101,7 @@ test "a hazard is still reported while the form can't be read" {
   }
 }
 
-test "a hazard is left behind if what can be read puts the damage elsewhere" {
+test "a hazard comes along even if what can be read puts the damage elsewhere" {
   undated = Entry { ..answered(:yes), date: none }
   moved = [
     Entry { ..undated, road: :quarry },
@@ -112,7 +109,9 @@ test "a hazard is left behind if what can be read puts the damage elsewhere" {
     Entry { ..undated, from: "", first_offset: "25", second_offset: "30" },
     Entry { ..undated, side: :left, first_offset: "" },
   ]
-  for form in moved { expect form.advice() == unchecked }
+  for form in moved {
+    expect form.advice() == :secure(false, [:water, :undercut, :other])
+  }
 }
 
 test "one edge on the shoulder is enough, whatever else is missing" {
@@ -136,15 +135,6 @@ test "a form that can't be read is never called safe" {
 type Step = Int where 0 <= it <= 2
 type Ends { first: Step, second: Step? }
 
-fn Ends.takes_in(self, step: Int) -> Bool {
-  second = @second else @first
-  min(@first, second) <= step <= max(@first, second)
-}
-
-fn Ends.shares_a_number(self, other: Ends) -> Bool {
-  [0, 1, 2].any(step => @takes_in(step) and other.takes_in(step))
-}
-
 fn retyped(form: Entry, along: Ends, across: Ends) -> Entry {
   (posts, feet) = (["3.598", "3.599", "3.6"], ["90", "95", "100"])
   Entry {
@@ -156,15 +146,10 @@ fn retyped(form: Entry, along: Ends, across: Ends) -> Entry {
   }
 }
 
-test "a danger stays just while the form still names a place where it was reported" (
-  along: (Ends, Ends),
-  across: (Ends, Ends),
-) {
+test "a danger stays however the place is retyped" (along: (Ends, Ends), across: (Ends, Ends)) {
   hazards: List<Hazard> = [:water, :undercut, :other]
-  is_same_site = along.0.shares_a_number(along.1) and across.0.shares_a_number(across.1)
   for side in [Side.left, Side.right] {
     reported = answered(:yes, form: retyped(Entry { ..filled, side }, along.0, across.0))
-    expect retyped(reported, along.1, across.1).advice()
-      == if is_same_site { Advice.secure(false, hazards) } else { :secure_until_checked(hazards) }
+    expect retyped(reported, along.1, across.1).advice() == :secure(false, hazards)
   }
 }

@@ -1,5 +1,5 @@
 // Which questions are worth asking about some damage.
-import ./damage { Damage, Question }
+import ./damage { Answer, Damage, Hazard, Question }
 import ./ground { Foot }
 import ./records { Record }
 import ./safety
@@ -44,4 +44,13 @@ pub fn questions(records: [Record], damage: Damage) -> List<Question> {
   }
 
   asked
+}
+
+// While the form can't be read, a hazard whose answer holds is still asked about.
+pub fn questions_so_far(answers: Map<Question, Answer>) -> List<Question> {
+  claim never panics
+  claim terminates
+  claim every hazard: Hazard { result.has(:hazard(hazard)) == answers.has(:hazard(hazard)) }
+
+  Hazard.all.map(hazard => Question.hazard(hazard)).filter(question => answers.has(question))
 }

@@ -30,8 +30,6 @@ pub fn Span.has(self, at: Int) -> Bool { @from <= at < @to }
 
 pub fn Span.overlaps(self, other: Span) -> Bool { @from < other.to and other.from < @to }
 
-pub fn Span.meets(self, other: Span) -> Bool { @from <= other.to and other.from <= @to }
-
 pub fn Span.contains(self, other: Span) -> Bool { @from <= other.from and other.to <= @to }
 
 pub data Area { along: Span, across: Span }
@@ -64,36 +62,6 @@ pub fn Area.overlaps(self, other: Area) -> Bool {
     == (@along.overlaps(other.along) and @across.overlaps(other.across))
 
   @along.overlaps(other.along) and @across.overlaps(other.across)
-}
-
-// Whether they overlap, or just share an edge or a corner.
-pub fn Area.meets(self, other: Area) -> Bool {
-  claim result == any ours: Foot {
-    any theirs: Foot {
-      @has(ours) and other.has(theirs) and are_neighbors(ours, theirs)
-    }
-  }
-
-  // If any of their feet are neighbors, these two are.
-  spec near = @foot_nearest(other)
-  spec far = other.foot_nearest(self)
-  prove @has(near)
-    and other.has(far)
-    and are_neighbors(near, far) == (@along.meets(other.along) and @across.meets(other.across))
-
-  @along.meets(other.along) and @across.meets(other.across)
-}
-
-spec fn are_neighbors(one: Foot, other: Foot) -> Bool {
-  (one.along - other.along).abs() <= 1 and (one.across - other.across).abs() <= 1
-}
-
-// The foot of this area that's nearest to the other's first.
-spec fn Area.foot_nearest(self, other: Area) -> Foot {
-  Foot {
-    along: other.along.from.clamp(@along.from, @along.to - 1),
-    across: other.across.from.clamp(@across.from, @across.to - 1),
-  }
 }
 
 pub fn Area.contains(self, other: Area) -> Bool {

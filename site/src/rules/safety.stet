@@ -102,8 +102,13 @@ pub fn advise_so_far(is_on_roadway: Bool, answers: Map<Question, Answer>) -> Adv
 
   claim result.puts_wires_first()
   claim result is not :no_danger
+  claim if result is :secure_until_checked(open) {
+    every hazard: Hazard {
+      open.has(hazard) == (answers.get(:hazard(hazard)) == Answer.unsure)
+    }
+  }
 
   hazards = Hazard.all.filter(hazard => answers.get(:hazard(hazard)) == Answer.yes)
   if is_on_roadway or not hazards.is_empty() { return :secure(is_on_roadway, hazards) }
-  :secure_until_checked([])
+  :secure_until_checked(Hazard.all.filter(hazard => answers.get(:hazard(hazard)) == Answer.unsure))
 }

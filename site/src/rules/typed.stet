@@ -45,43 +45,10 @@ pub spec fn is_within_offsets(form: Entry, foot: Foot) -> Bool {
   }
 }
 
-// A pair of fields that can't be read rules out nothing on the chosen road and side.
-pub spec fn could_include(form: Entry, foot: Foot) -> Bool {
-  fits_along = if is_at_fault(form, :from) or is_at_fault(form, :to) {
-    0 <= foot.along < form.road.feet()
-  } else {
-    is_within_mileposts(form, foot)
-  }
-
-  fits_across = if is_at_fault(form, :first_offset) or is_at_fault(form, :second_offset) {
-    form.side.has(foot) and foot.offset() < 100
-  } else {
-    is_within_offsets(form, foot)
-  }
-
-  fits_along and fits_across
-}
-
 pub spec fn is_on_roadway(form: Entry) -> Bool {
   form.side == :both
     or (offset_feet(form.first_offset) is some(first) and first < form.road.shoulder)
     or (offset_feet(form.second_offset) is some(second) and second < form.road.shoulder)
-}
-
-pub spec fn differs_by_mistakes(spoiled: Entry, good: Entry) -> Bool {
-  (spoiled.road, spoiled.work, spoiled.side) == (good.road, good.work, good.side)
-    and spoiled.replies == good.replies
-    and (spoiled.from == good.from or is_at_fault(spoiled, :from))
-    and (spoiled.to == good.to or is_at_fault(spoiled, :to))
-    and (spoiled.first_offset == good.first_offset or is_at_fault(spoiled, :first_offset))
-    and (spoiled.second_offset == good.second_offset or is_at_fault(spoiled, :second_offset))
-    and (spoiled.date == good.date or is_at_fault(spoiled, :date))
-}
-
-pub proof fn mistakes_rule_out_no_foot(good: Entry, spoiled: Entry, foot: Foot) {
-  require every field: Field { not is_at_fault(good, field) }
-  require differs_by_mistakes(spoiled, good)
-  claim if could_include(good, foot) { could_include(spoiled, foot) }
 }
 
 // A single spot is the foot that begins there, or the last one that there is.

@@ -17,7 +17,7 @@ pub view Desk() {
   <div class="desk">
     <div class="asking">
       <Report/>
-      if job.found is some(found) { <Questions found={found}/> }
+      if not job.questions.is_empty() { <Questions/> }
     </div>
     <div class="telling">
       <Warning advice={job.advice}/>

@@ -1,8 +1,6 @@
 // The follow-ups, which change with the kind of damage and the records that it lies on.
-import ../county/book
 import ../job
-import ../rules/damage { Answer, Damage, Question }
-import ../rules/follow_ups
+import ../rules/damage { Answer, Question }
 import ../words/hazards
 
 table label(answer: Answer) -> Str {
@@ -11,11 +9,11 @@ table label(answer: Answer) -> Str {
   :unsure => "Not sure"
 }
 
-pub view Questions(found: Damage) {
+pub view Questions() {
   <section class="panel questions" aria-labelledby="questions-title">
     <h2 id="questions-title">"What does it touch?"</h2>
-    for at, question in follow_ups.questions(book.all, found) key hazards.ask(question) {
-      <Ask number={at} question={question} given={found.answer(question)}/>
+    for at, question in job.questions key hazards.ask(question) {
+      <Ask number={at} question={question} given={job.answers.get(question) else :unsure}/>
     }
   </section>
 }
@@ -26,11 +24,12 @@ view Ask(number: Int, question: Question, given: Answer) {
     <div class="choices">
       for answer in Answer.all {
         <label class={answer.name}>
+          // A question starts at "Not sure", so a press on that is a click but no change.
           <input
             type="radio"
             name="question-{number}"
             checked={given == answer}
-            on.change={job.answer(question, answer)}
+            on.click={job.answer(question, answer)}
           />
           {label(answer)}
         </label>

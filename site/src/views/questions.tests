@@ -1,6 +1,7 @@
 import test_tabs { css, open_tab }
 import ../driving {
   answer, answers_shown, enter_tree_in_wires, is_told_to_call_911, place, responsible,
+  safety_headline,
 }
 
 with test_tabs
@@ -70,4 +71,38 @@ test "a press on Not sure is an answer, though every question starts there" {
   tab.click("Pothole")
   answer(tab, "other way", "no")
   expect tab.texts(css(".safety p")) == ["Not yet ruled out: a tree in the wires."]
+}
+
+test "a yes moves with the job, a no doesn't, and no place keeps its own answers" {
+  tab = open_tab("/")
+  enter_tree_in_wires(tab)
+  for about in ["still fall", "other way"] { answer(tab, about, "no") }
+  place(tab, "3.01", "3.015")
+  expect answers_shown(tab) == ["Yes", "Not sure", "Not sure"]
+  for about in ["wires", "still fall", "other way"] { answer(tab, about, "no") }
+  expect safety_headline(tab) == "no danger to traffic reported"
+  expect tab.texts(css(".message h3")) == ["Town of Alder"]
+  place(tab, "3", "3.005")
+  expect answers_shown(tab) == ["Not sure", "Not sure", "Not sure"]
+}
+
+test "a danger can be taken back while there's no place, but that clears no ground" {
+  tab = open_tab("/")
+  enter_tree_in_wires(tab)
+  tab.type("From milepost", "")
+  tab.press_in(css(".question .yes input"), "right")
+  expect answers_shown(tab) == ["No"] and not is_told_to_call_911(tab)
+  tab.type("From milepost", "3")
+  expect answers_shown(tab) == ["Not sure", "Not sure", "Not sure"]
+}
+
+test "a new job leaves the wires behind, and Undo brings them back" {
+  tab = open_tab("/")
+  enter_tree_in_wires(tab)
+  tab.click("New job")
+  expect not is_told_to_call_911(tab) and answers_shown(tab) == []
+  tab.click("Undo")
+  expect tab.value("To milepost") == "3.005" and answers_shown(tab)[0] == "Yes"
+  tab.click("Oak across the road")
+  expect answers_shown(tab)[0] == "Not sure"
 }
