@@ -1,5 +1,5 @@
 import test_tabs { BrowserTab, css, open_tab }
-import ../driving { answer, place, rule_out_hazards }
+import ../driving { answer, enter_tree_in_wires, place, responsible, rule_out_hazards }
 
 with test_tabs
 
@@ -96,4 +96,51 @@ test "nor is one sent to the pipe that such a tree has blocked" {
   expect tab.has_text(letter, "KEEP AWAY from every part of the tree")
   answer(tab, "wires", "unsure")
   expect tab.has_text(letter, "Keep away from the tree until")
+}
+
+test "the co-op is called to wires that are on someone else's ground" {
+  tab = open_tab("/")
+  enter_tree_in_wires(tab)
+  expect responsible(tab) == ["Town of Alder"]
+  expect tab.texts(css(".verdicts b")) == ["MP 3.000–3.005 · 26 × 8 ft"]
+  expect tab.texts(css(".message h3")) == ["Pine Fork Electric Co-op", "Town of Alder"]
+  expect copied_for(tab, "Pine Fork Electric Co-op") == """
+    DANGER TO TRAFFIC. There is a tree in the wires. The site must be secured first, whoever owns it.
+
+    Pine Fork line desk: on Mar 1, 2027, a county crew found a fallen tree on Mill Creek Road at MP 3.000–3.005, 18–26 ft south of center.
+
+    Please come now and make the wires safe, and call 555-0100 once they're dead.
+    """
+  expect copied_for(tab, "Town of Alder") == """
+    DANGER TO TRAFFIC. There is a tree in the wires. The site must be secured first, whoever owns it.
+
+    KEEP AWAY from every part of the tree until the electric co-op says the wires are dead.
+
+    Alder public works: on Mar 1, 2027, a county crew found a fallen tree on Mill Creek Road at MP 3.000–3.005.
+
+    By the county's records, this is your job:
+    • MP 3.000–3.005, 18–26 ft south of center (26 × 8 ft). Inside the right-of-way (RW-103, 1988 annexation).
+
+    Please tell us at 555-0100 when your crew can get to it.
+    """
+}
+
+test "the co-op's own portion goes in that message, which doesn't tell it to wait for itself" {
+  tab = open_tab("/")
+  tab.click("Oak across the road")
+  answer(tab, "wires", "yes")
+  (coop, county) = ("Pine Fork Electric Co-op", "Harlow County Highways")
+  expect responsible(tab) == ["Baptiste Orchard", coop, county]
+  expect tab.texts(css(".message h3")) == [coop, county, "Baptiste Orchard"]
+  expect copied_for(tab, coop) == """
+    DANGER TO TRAFFIC. There is damage in a lane or on the shoulder and a tree in the wires. The site must be secured first, whoever owns it.
+
+    Pine Fork line desk: on Mar 1, 2027, a county crew found a fallen tree on Mill Creek Road at MP 1.870–1.876, 52 ft north to 8 ft south of center.
+
+    By the county's records, this is your job:
+    • MP 1.870–1.876, 22–42 ft north of center (31 × 20 ft). It touches what the permit holder has to keep up (UP-41, Power line clearance).
+
+    Please come now and make the wires safe, and call 555-0100 once they're dead.
+    """
+  for other in [county, "Baptiste Orchard"] { expect copied_for(tab, other).contains("KEEP AWAY") }
 }
