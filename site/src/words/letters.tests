@@ -1,6 +1,6 @@
 import ../county/book
 import ../county/examples { Example }
-import ../rules/damage { Answer, Question }
+import ../rules/damage { Answer, Question, Work }
 import ../rules/fixtures { area, damage_at, date, record_for }
 import ../rules/follow_ups
 import ../rules/records { Record }
@@ -62,6 +62,39 @@ test "however an example is answered, each message opens with its dangers" {
       expect preface.contains("Keep away from the tree until")
         == (found.work == :tree and wires == :unsure)
     }
+  }
+}
+
+type RecordNumber = Int where 0 <= it < book.all.size
+type Reach = Int where 0 <= it <= 2000
+
+test "wherever anyone is told to wait for the co-op, it's asked to come, once and first" (
+  number: RecordNumber,
+  further: Reach,
+  work: Work,
+  others: Map<Question, Answer>,
+) {
+  record = book.all[number]
+  var ground = copy record.areas()[0]
+  ground.along.to += further
+  for wires in Answer.all {
+    var found = Damage { ..damage_at(ground, work: work), road: record.road, answers: others }
+    found.answers[:hazard(:wires)] = wires
+    shares = portions.divide(book.all, found)
+    sent = notices.for_portions(shares).map(notice => write(notice, found, shares))
+    waiting = sent.filter(letter => letter.contains("until the electric co-op says"))
+    calls = sent.filter(letter => letter.contains("come now and make the wires safe"))
+    if wires != :yes {
+      expect waiting == [] and calls == []
+      continue
+    }
+
+    expect calls == sent[..1] and waiting == sent[1..]
+    expect sent.filter(letter => letter.contains("Pine Fork line desk:")) == calls
+    expect calls[0].contains(
+      "{record.road.title} at {places.along(ground.along)}, {places.across(record.road, ground)}."
+    )
+    expect not calls[0].contains("when your crew can")
   }
 }
 
