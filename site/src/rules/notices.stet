@@ -6,10 +6,60 @@ import ./portions { Portion }
 import ./records { Record }
 import ./ruling { Ruling }
 
-// The lists hold positions in the list of portions.
-pub data Notice { key party: Party, assigned: List<Int>, disputed: List<Int> }
+// The lists hold positions in the list of portions. A call-out asks for the wires to be made safe.
+pub data Notice {
+  key party: Party,
+  assigned: List<Int>,
+  disputed: List<Int>,
+  is_call_out: Bool = false,
+}
 
-pub fn for_portions(shares: [Portion]) -> List<Notice> {
+pub fn for_damage(damage: Damage, shares: [Portion]) -> List<Notice> {
+  claim never panics
+  claim terminates
+
+  // Reported wires call out the co-op, first, whoever holds the ground. Nobody else is called out.
+  spec is_in_wires = damage.answer(:hazard(:wires)) == :yes
+  claim if is_in_wires {
+    result.first()?.party == Party.electric
+  } else {
+    result == for_portions(shares)
+  }
+
+  claim every notice in result {
+    notice.is_call_out == (is_in_wires and notice.party == :electric)
+  }
+
+  claim has_one_for_each_party(result)
+
+  // That gives nobody a portion, and takes none away.
+  claim every usual in for_portions(shares) {
+    any notice in result { is_about_the_same(notice, usual) }
+  }
+
+  claim every notice in result {
+    (notice.is_call_out and notice.is_empty())
+      or any usual in for_portions(shares) { is_about_the_same(notice, usual) }
+  }
+
+  by_ground = for_portions(shares)
+  if damage.answer(:hazard(:wires)) != :yes { return by_ground }
+  to_coop = by_ground.first_where(notice => notice.party == :electric)
+    else Notice { party: :electric, assigned: [], disputed: [] }
+  [Notice { ..to_coop, is_call_out: true }] + by_ground.filter(notice => notice.party != :electric)
+}
+
+spec fn has_one_for_each_party(notices: [Notice]) -> Bool {
+  every later in 0..notices.size {
+    every earlier in 0..later { notices[earlier].party != notices[later].party }
+  }
+}
+
+spec fn is_about_the_same(one: Notice, other: Notice) -> Bool {
+  one.party == other.party and one.assigned == other.assigned and one.disputed == other.disputed
+}
+
+fn for_portions(shares: [Portion]) -> List<Notice> {
   claim never panics
   claim terminates
 
@@ -47,15 +97,14 @@ pub fn for_portions(shares: [Portion]) -> List<Notice> {
   }
 
   // Nobody gets two notices, or an empty one, and no portion is listed twice.
-  claim every later in 0..result.size {
-    every earlier in 0..later { result[earlier].party != result[later].party }
-  }
-
+  claim has_one_for_each_party(result)
   claim every notice in result {
     notice.assigned.size + notice.disputed.size > 0
       and rises(notice.assigned)
       and rises(notice.disputed)
   }
+
+  claim every notice in result { not notice.is_call_out }
 
   Party.all.map(party => notice_to(party, shares)).filter(notice => not notice.is_empty())
 }
@@ -70,7 +119,14 @@ pub proof fn nobody_is_left_out(records: [Record], damage: Damage, foot: Foot, r
   require records.has(record) and ruling.is_in_the_running(record, records, damage, foot)
 
   spec shares = portions.divide(records, damage)
-  claim any notice in for_portions(shares) {
+  claim any notice in for_damage(damage, shares) {
+    notice.party == record.party and any at, portion in shares {
+      portion.area.has(foot) and (notice.assigned.has(at) or notice.disputed.has(at))
+    }
+  }
+
+  // The ground alone gives it such a notice, and a call-out takes none away.
+  prove any notice in for_portions(shares) {
     notice.party == record.party and any at, portion in shares {
       portion.area.has(foot) and (notice.assigned.has(at) or notice.disputed.has(at))
     }
@@ -80,7 +136,7 @@ pub proof fn nobody_is_left_out(records: [Record], damage: Damage, foot: Foot, r
 fn Notice.is_empty(self) -> Bool { @assigned.is_empty() and @disputed.is_empty() }
 
 fn notice_to(party: Party, shares: [Portion]) -> Notice {
-  claim result.party == party
+  claim result.party == party and not result.is_call_out
   claim every at: Int {
     result.assigned.has(at)
       == (0 <= at < shares.size and shares[at].ruling.verdict == :assigned(party))

@@ -11,7 +11,7 @@ pub view Messages(found: Damage, shares: List<Portion>) {
   <section class="panel messages" aria-labelledby="messages-title">
     <h2 id="messages-title">"What to tell them"</h2>
     <div class="letters">
-      for notice in notices.for_portions(shares) {
+      for notice in notices.for_damage(found, shares) {
         <Message notice={notice} found={found} shares={shares}/>
       }
     </div>

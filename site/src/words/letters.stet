@@ -12,8 +12,8 @@ import ./reasons
 pub fn write(notice: Notice, found: Damage, shares: [Portion]) -> Text {
   paragraphs = [
     warning(found),
-    wire_warning(found),
-    opening(notice.party, found),
+    if notice.is_call_out { "" } else { wire_warning(found) },
+    opening(notice, found),
     listing("By the county's records, this is your job:", notice.assigned, found, shares),
     listing(
       "This is in dispute, and isn't assigned to anyone yet:",
@@ -48,10 +48,13 @@ fn wire_warning(found: Damage) -> Text {
   }
 }
 
-fn opening(party: Party, found: Damage) -> Text {
+fn opening(notice: Notice, found: Damage) -> Text {
   what = found.work.title.lower_ascii()
-  place = "{found.road.title} at {places.along(found.area.along)}"
-  "{party.contact}: on {english.date(found.date)}, a county crew found a {what} on {place}."
+  var place = "{found.road.title} at {places.along(found.area.along)}"
+
+  // The line crew needs the whole damage, though little or none of it may be theirs to clear.
+  if notice.is_call_out { place.add(", {places.across(found.road, found.area)}") }
+  "{notice.party.contact}: on {english.date(found.date)}, a county crew found a {what} on {place}."
 }
 
 fn listing(heading: Str, positions: [Int], found: Damage, shares: [Portion]) -> Text {
@@ -70,7 +73,14 @@ fn request(notice: Notice) -> Text {
   }
 
   var sentences = List<Text>()
-  if not notice.assigned.is_empty() { sentences.push(call_to_work(notice.party)) }
+  if notice.is_call_out {
+    sentences.push(
+      "Please come now and make the wires safe, and call {Party.county.phone} once they're dead."
+    )
+  } else if not notice.assigned.is_empty() {
+    sentences.push(call_to_work(notice.party))
+  }
+
   if not notice.disputed.is_empty() {
     sentences.push(
       "Take anything that would settle the dispute to the County Engineer, {Party.engineer.phone}."

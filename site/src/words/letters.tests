@@ -33,7 +33,7 @@ fn bullets(found: Damage, shares: [Portion]) -> List<Text> {
 test "however an example is answered, each message lists just its party's jobs and disputes" {
   for found in Example.all.flat_map(every_telling) {
     shares = portions.divide(book.all, found)
-    for notice in notices.for_portions(shares) {
+    for notice in notices.for_damage(found, shares) {
       (party, letter) = (notice.party, write(notice, found, shares))
       jobs = shares.filter(portion => portion.ruling.verdict == :assigned(party))
       disputes = shares
@@ -53,12 +53,13 @@ test "however an example is answered, each message opens with its dangers" {
   for found in Example.all.flat_map(every_telling) {
     shares = portions.divide(book.all, found)
     (advice, wires) = (safety.advise(found), found.answer(:hazard(:wires)))
-    for notice in notices.for_portions(shares) {
+    for notice in notices.for_damage(found, shares) {
       preface = write(notice, found, shares).cut_text(notice.party.contact).0
       expect preface.contains("must be secured first") == (advice != :no_danger)
       expect preface.starts_with("DANGER TO TRAFFIC. {hazards.reason(advice)}")
         == (advice is :secure(_, _))
-      expect preface.contains("KEEP AWAY from every part") == (wires == :yes)
+      expect preface.contains("KEEP AWAY from every part")
+        == (wires == :yes and notice.party != :electric)
       expect preface.contains("Keep away from the tree until")
         == (found.work == :tree and wires == :unsure)
     }
@@ -81,7 +82,7 @@ test "wherever anyone is told to wait for the co-op, it's asked to come, once an
     var found = Damage { ..damage_at(ground, work: work), road: record.road, answers: others }
     found.answers[:hazard(:wires)] = wires
     shares = portions.divide(book.all, found)
-    sent = notices.for_portions(shares).map(notice => write(notice, found, shares))
+    sent = notices.for_damage(found, shares).map(notice => write(notice, found, shares))
     waiting = sent.filter(letter => letter.contains("until the electric co-op says"))
     calls = sent.filter(letter => letter.contains("come now and make the wires safe"))
     if wires != :yes {
@@ -106,7 +107,7 @@ fn permit(id: Str, party: Party, question: Question) -> Record {
 fn told_of(permits: [Record], answers: Map<Question, Answer> = Map()) -> Text {
   found = Damage { ..damage_at(area(0, 1, 20, 21)), answers }
   shares = portions.divide([record_for(:okafor, :deed)] + permits, found)
-  notices.for_portions(shares).map(notice => write(notice, found, shares)).join("\n")
+  notices.for_damage(found, shares).map(notice => write(notice, found, shares)).join("\n")
 }
 
 test "an owner isn't told that it touches her own driveway before anyone has said so" {
