@@ -1,5 +1,8 @@
-import test_tabs { BrowserTab, css, open_tab }
+import clock { FakeClock }
+import test_tabs { BrowserTab, css, open_blank_tab, open_tab, wait }
 import ../driving { answer, enter_tree_in_wires, is_told_to_call_911, responsible }
+import ../rules/fixtures
+import ../words/english
 
 with test_tabs
 
@@ -35,4 +38,52 @@ test "a mistyped year gives nobody the job, and the wires are still live" {
   date_it(tab, "2072-03-01")
   expect_too_soon(tab)
   expect is_told_to_call_911(tab)
+}
+
+fn expect_found_on(tab: BrowserTab, day: Str) {
+  letters = tab.texts(css(".letter"))
+  expect letters != [] and letters.all(letter => letter.contains("on {day}, a county crew found"))
+  expect tab.attribute("Date found", "aria-invalid") != "true"
+}
+
+// At 10:30 UTC, these three places each have a different date.
+test "the last day that's accepted is the device's own today" with Clock = FakeClock() {
+  Clock.jump_after(0s, 90m)
+  days = [
+    ("Pacific/Pago_Pago", "2027-02-28"), ("UTC", "2027-03-01"),
+    ("Pacific/Kiritimati", "2027-03-02"),
+  ]
+  for (zone, day) in days {
+    tab = open_blank_tab(browser: zone)
+    tab.set_time_zone(zone)
+    tab.visit("/")
+    today = fixtures.date(day)
+    for days_ahead in [-366, -1, 0, 1, 365] {
+      found = today.plus_days(days_ahead) else panic("no such day")
+      date_it(tab, "{found}")
+      if days_ahead > 0 { expect_too_soon(tab) } else { expect_found_on(tab, english.date(found)) }
+    }
+  }
+}
+
+test "a tab that's left open follows the calendar, forward and back" with Clock = FakeClock() {
+  tab = open_tab("/")
+  date_it(tab, "2027-03-02")
+  tab.reload()
+  expect_too_soon(tab)
+  Clock.jump_after(0s, 24h)
+  wait(61s)
+  expect_found_on(tab, "Mar 2, 2027")
+  Clock.jump_after(0s, -24h)
+  wait(61s)
+  expect_too_soon(tab)
+}
+
+test "the new day is accepted as soon as midnight has passed" with Clock = FakeClock() {
+  Clock.jump_after(0s, 15h - 20s)
+  tab = open_tab("/")
+  wait(25s)
+  expect_found_on(tab, "Mar 1, 2027")
+  tab.click(each("Today", "Oak across the road"))
+  expect_found_on(tab, "Mar 2, 2027")
 }
