@@ -1,3 +1,4 @@
+import clock { FakeClock }
 import test_tabs { css, open_tab }
 import ./driving { answer, place, responsible }
 
@@ -16,7 +17,8 @@ test "the page opens on the ditch that runs past a driveway to the town line" {
   ]
 }
 
-test "the town's winter agreement holds only for its dates, its side and its work" {
+test "the town's winter agreement holds only for its dates" with Clock = FakeClock() {
+  Clock.jump_after(0s, 24h * 365 * 8)  // By 2035, all of these days have come.
   tab = open_tab("/")
   place(tab, "2.385", "2.395")
   for day in ["2027-04-16", "2027-10-31", "2024-03-01", "2034-11-01"] {
@@ -25,6 +27,15 @@ test "the town's winter agreement holds only for its dates, its side and its wor
     expect responsible(tab) == ["Harlow County Highways"]
   }
 
+  tab.type("Date found", "2027-03-01")
+  tab.press("enter")
+  expect responsible(tab) == ["Town of Alder"]
+}
+
+test "it holds only for its side and its work" {
+  tab = open_tab("/")
+  place(tab, "2.385", "2.395")
+  tab.type("Date found", "2024-03-01")
   tab.click("Today")
   expect responsible(tab) == ["Town of Alder"]
   tab.click("north side")
@@ -94,8 +105,8 @@ test "the answer says which date it's for, even while that is being retyped" {
   tab.press_in("Date found", "backspace")
   expect tab.is_visible("Washed-out ditch on Mill Creek Road, Mar 1, 2027")
   tab.press("0")
-  tab.press("7")
-  expect tab.is_visible("Washed-out ditch on Mill Creek Road, Jul 1, 2027")
+  tab.press("2")
+  expect tab.is_visible("Washed-out ditch on Mill Creek Road, Feb 1, 2027")
   tab.type("Date found", "")
   expect tab.texts(css(".correction")) == ["Enter the date it was found."]
   expect responsible(tab) == []

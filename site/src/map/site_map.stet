@@ -85,7 +85,8 @@ view DrawingBoard(road: Road, frame: Frame, shares: List<Portion>) {
     on.pointercancel={abandon()}
   >
     <Scenery road={road} frame={frame}/>
-    if @sketch is some(area) and job.form.placed_at(area).read() is :ready(sketched) {
+    if @sketch is some(area)
+        and job.form.placed_at(area).read(job.calendar_day) is :ready(sketched) {
       <Portions frame={frame} shares={portions.divide(book.all, sketched)}/>
       <span class="readout">{places.in_full(road, sketched.area)}</span>
     } else {

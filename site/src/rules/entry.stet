@@ -32,13 +32,16 @@ pub data Problem { field: Field, advice: Text }
 
 pub type Reading = ready(Damage) | unfinished(Problem)
 
-pub fn Entry.read(self) -> Reading {
+pub fn Entry.read(self, today: Date) -> Reading {
   claim never panics
   claim terminates
 
   // A form is accepted just when nothing is wrong with it, and a refusal blames a field that is.
-  claim (result is :ready(_)) == every field: Field { not typed.is_at_fault(self, field) }
-  claim if result is :unfinished(fault) { typed.is_at_fault(self, fault.field) }
+  claim (result is :ready(_)) == every field: Field { not typed.is_at_fault(self, field, today) }
+  claim if result is :unfinished(fault) { typed.is_at_fault(self, fault.field, today) }
+
+  // No damage was found on a day that hasn't come.
+  claim if result is :ready(damage) { damage.date <= today }
 
   // The damage is the ground that was typed, foot for foot.
   claim if result is :ready(damage) {
@@ -86,16 +89,20 @@ pub fn Entry.read(self) -> Reading {
   area = (Area { along: @along(), across: @across() }) catch problem { return :unfinished(problem) }
   date =
     @date else return :unfinished(Problem { field: :date, advice: "Enter the date it was found." })
+  if date > today {
+    return :unfinished(Problem { field: :date, advice: "That date hasn't come yet." })
+  }
+
   :ready(Damage { road: @road, area, work: @work, date, answers: @answers() })
 }
 
 // Every form gets advice, since a wire is just as live while a field has a mistake in it.
-pub fn Entry.advice(self) -> Advice {
+pub fn Entry.advice(self, today: Date) -> Advice {
   // A panic would blank the advice.
   claim never panics
   claim terminates
 
-  claim if @read() is :ready(damage) {
+  claim if @read(today) is :ready(damage) {
     result == safety.advise(damage)
   } else {
     result is not :no_danger
@@ -124,30 +131,30 @@ pub fn Entry.advice(self) -> Advice {
     }
   }
 
-  if @read() is :ready(damage) { return safety.advise(damage) }
+  if @read(today) is :ready(damage) { return safety.advise(damage) }
   safety.advise_so_far(@reaches_roadway(), @answers())
 }
 
 // Whatever the fields now hold, a danger that was reported is in the advice, and a doubt about one
 // keeps the site from being called safe.
-pub proof fn no_report_is_ignored(form: Entry, reply: Reply, hazard: Hazard) {
+pub proof fn no_report_is_ignored(form: Entry, reply: Reply, hazard: Hazard, today: Date) {
   require form.replies.has(reply) and replies.has_one_for_each_question(form.replies)
   require reply.question == :hazard(hazard)
-  claim if reply.answer == :yes { form.advice().names(hazard) }
-  claim if reply.answer == :unsure { form.advice() is not :no_danger }
+  claim if reply.answer == :yes { form.advice(today).names(hazard) }
+  claim if reply.answer == :unsure { form.advice(today) is not :no_danger }
 
   replies.only_reply_counts(form.replies, reply, form.road, form.work, form.area())
 }
 
 // No change to the fields, even one that spoils them, adds a hazard to the advice or drops one.
-pub proof fn fields_change_no_hazard(before: Entry, after: Entry, hazard: Hazard) {
+pub proof fn fields_change_no_hazard(before: Entry, after: Entry, hazard: Hazard, today: Date) {
   require after.replies == before.replies and replies.has_one_for_each_question(before.replies)
-  claim after.advice().names(hazard) == before.advice().names(hazard)
+  claim after.advice(today).names(hazard) == before.advice(today).names(hazard)
 
   yes = (Question.hazard(hazard), Answer.yes)
   if before.replies.first_where(reply => (reply.question, reply.answer) == yes) is some(report) {
-    no_report_is_ignored(before, report, hazard)
-    no_report_is_ignored(after, report, hazard)
+    no_report_is_ignored(before, report, hazard, today)
+    no_report_is_ignored(after, report, hazard, today)
   }
 }
 

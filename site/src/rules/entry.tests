@@ -1,21 +1,17 @@
 import ./damage { Answer }
 import ./fixtures { area, date }
 
-const filled = Entry {
-  from: "1",
-  to: "1.5",
-  first_offset: "16",
-  second_offset: "24",
-  date: date("2027-01-08"),
-}
+const today = date("2027-01-08")
+
+const filled = Entry { from: "1", to: "1.5", first_offset: "16", second_offset: "24", date: today }
 
 fn area_of(entry: Entry) -> Area? {
-  :ready(damage) = entry.read() else return none
+  :ready(damage) = entry.read(today) else return none
   damage.area
 }
 
 fn field_at_fault(entry: Entry) -> Field? {
-  :unfinished(problem) = entry.read() else return none
+  :unfinished(problem) = entry.read(today) else return none
   problem.field
 }
 
@@ -52,6 +48,7 @@ test "a mistake is traced to its field" {
   no_width = Entry { ..filled, side: :both, first_offset: "0", second_offset: "0" }
   expect field_at_fault(no_width) == Field.second_offset
   expect field_at_fault(Entry { ..filled, date: none }) == Field.date
+  expect field_at_fault(Entry { ..filled, date: date("2027-01-09") }) == Field.date
 }
 
 type Thousandths = Int where 1 <= it <= 1800
@@ -97,7 +94,7 @@ test "a hazard is still reported while the form can't be read" {
     Entry { ..entry, from: "", to: "", first_offset: "", second_offset: "", date: none },
   ]
   for form in mistaken {
-    expect form.advice() == :secure(false, [:water, :undercut, :other])
+    expect form.advice(today) == :secure(false, [:water, :undercut, :other])
   }
 }
 
@@ -110,25 +107,26 @@ test "a hazard comes along even if what can be read puts the damage elsewhere" {
     Entry { ..undated, side: :left, first_offset: "" },
   ]
   for form in moved {
-    expect form.advice() == :secure(false, [:water, :undercut, :other])
+    expect form.advice(today) == :secure(false, [:water, :undercut, :other])
   }
 }
 
 test "one edge on the shoulder is enough, whatever else is missing" {
   blank = Entry { date: none }
-  expect blank.advice() == unchecked
-  expect Entry { ..blank, first_offset: "15" }.advice() == unchecked
+  expect blank.advice(today) == unchecked
+  expect Entry { ..blank, first_offset: "15" }.advice(today) == unchecked
   on_roadway = [
     Entry { ..blank, first_offset: "14", second_offset: "110" },
     Entry { ..blank, side: :left, second_offset: "14" },
     Entry { ..blank, side: :both },
   ]
-  for form in on_roadway { expect form.advice() == :secure(true, []) }
+  for form in on_roadway { expect form.advice(today) == :secure(true, []) }
 }
 
 test "a form that can't be read is never called safe" {
-  expect answered(:no).advice() == :no_danger
-  expect Entry { ..answered(:no), date: none }.advice() == unchecked
+  expect answered(:no).advice(today) == :no_danger
+  expect Entry { ..answered(:no), date: none }.advice(today) == unchecked
+  expect answered(:no).advice(date("2027-01-07")) == unchecked
 }
 
 // A pair of fields, each holding one of the last three steps before the records end.
@@ -150,6 +148,6 @@ test "a danger stays however the place is retyped" (along: (Ends, Ends), across:
   hazards: List<Hazard> = [:water, :undercut, :other]
   for side in [Side.left, Side.right] {
     reported = answered(:yes, form: retyped(Entry { ..filled, side }, along.0, across.0))
-    expect retyped(reported, along.1, across.1).advice() == :secure(false, hazards)
+    expect retyped(reported, along.1, across.1).advice(today) == :secure(false, hazards)
   }
 }

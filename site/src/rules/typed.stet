@@ -1,4 +1,5 @@
 // What the form's fields say, spelled out for claims, apart from the code that reads them.
+import time { Date }
 import ./entry { Entry, Field }
 import ./ground { Foot }
 import ./mileposts { Milepost }
@@ -17,7 +18,7 @@ pub spec fn offset_feet(text: Str) -> Int? {
   if 0 <= feet <= 100 { feet } else { none }
 }
 
-pub spec fn is_at_fault(form: Entry, field: Field) -> Bool {
+pub spec fn is_at_fault(form: Entry, field: Field, today: Date) -> Bool {
   (first, second) = (offset_feet(form.first_offset), offset_feet(form.second_offset))
   match field {
     :from => milepost_feet(form.from, form.road) is none
@@ -25,7 +26,7 @@ pub spec fn is_at_fault(form: Entry, field: Field) -> Bool {
     :first_offset => first is none
     :second_offset if form.side == :both => second is none or (first == 0 and second == 0)
     :second_offset => second is none and not form.second_offset.is_blank()
-    :date => form.date is none
+    :date => not (form.date is some(found) and found <= today)
   }
 }
 

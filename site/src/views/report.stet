@@ -109,6 +109,7 @@ view DateFound() {
       "Date found"
       <input
         type="date"
+        aria-invalid={job.problem?.field == Field.date and job.form.date is not none}
         value={job.form.date}
         on.change={job.fill_in(Entry { ..job.form, date: value })}
       />

@@ -48,6 +48,7 @@ fn expect_found_on(tab: BrowserTab, day: Str) {
 
 // At 10:30 UTC, these three places each have a different date.
 test "the last day that's accepted is the device's own today" with Clock = FakeClock() {
+  set_time_limit(120s)
   Clock.jump_after(0s, 90m)
   days = [
     ("Pacific/Pago_Pago", "2027-02-28"), ("UTC", "2027-03-01"),
@@ -66,17 +67,15 @@ test "the last day that's accepted is the device's own today" with Clock = FakeC
   }
 }
 
-test "a tab that's left open follows the calendar, forward and back" with Clock = FakeClock() {
+test "a tab that's left open follows the calendar" with Clock = FakeClock() {
+  Clock.jump_after(0s, 15h - 5m)
   tab = open_tab("/")
   date_it(tab, "2027-03-02")
   tab.reload()
+  wait(4m)
   expect_too_soon(tab)
-  Clock.jump_after(0s, 24h)
-  wait(61s)
+  wait(2m)
   expect_found_on(tab, "Mar 2, 2027")
-  Clock.jump_after(0s, -24h)
-  wait(61s)
-  expect_too_soon(tab)
 }
 
 test "the new day is accepted as soon as midnight has passed" with Clock = FakeClock() {

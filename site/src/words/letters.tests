@@ -7,7 +7,8 @@ import ../rules/records { Record }
 
 // The example's damage, once for each way of answering its questions.
 fn every_telling(example: Example) -> List<Damage> {
-  :ready(found) = example.entry(date("2027-05-01")).read() else panic("an example can't be read")
+  today = date("2027-05-01")
+  :ready(found) = example.entry(today).read(today) else panic("an example can't be read")
   var tellings: List<Damage> = [found]
   for question in follow_ups.questions(book.all, found) {
     tellings = tellings.flat_map(so_far => Answer.all.map(answer => {
