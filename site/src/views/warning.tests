@@ -131,3 +131,22 @@ test "on a phone, the advice shows under the answer that calls for it, and above
   top_of = [".questions", ".safety", ".map"].map(part => tab.bounding_box(css(part)).y)
   expect top_of[0] < top_of[1] < top_of[2]
 }
+
+fn is_order_in_sight(tab: BrowserTab, window_height: Int = 800) -> Bool {
+  tab.bounding_boxes(css("h2, p", text: "Secure the site first"))
+    .any(box => box.y >= 0.0 and box.y + box.height <= F64(window_height))
+}
+
+fn scroll_down(tab: BrowserTab, pixels: F64) { tab.scroll_by(css("html"), 0.0, pixels) }
+
+test "on a phone, the order to secure the oak is in sight at the top, and at the first question" {
+  tab = open_tab("/")
+  tab.resize(390, 800)
+  tab.click("Oak across the road")
+  expect tab.bounding_box(css(".masthead")).y == 0.0 and is_order_in_sight(tab)
+  question = css(".question[aria-label*='wires']")
+  for top in [700.0, 0.0] {
+    scroll_down(tab, tab.bounding_box(question).y - top)
+    expect (tab.bounding_box(question).y - top).abs() < 1.0 and is_order_in_sight(tab)
+  }
+}
