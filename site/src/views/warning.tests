@@ -1,4 +1,4 @@
-import test_tabs { BrowserTab, css, open_tab }
+import test_tabs { BoundingBox, BrowserTab, css, open_tab }
 import ../driving { answer, place, responsible, rule_out_hazards, safety_headline }
 
 with test_tabs
@@ -132,9 +132,12 @@ test "on a phone, the advice shows under the answer that calls for it, and above
   expect top_of[0] < top_of[1] < top_of[2]
 }
 
-fn is_order_in_sight(tab: BrowserTab, window_height: Int = 800) -> Bool {
+fn orders(tab: BrowserTab) -> List<BoundingBox> {
   tab.bounding_boxes(css("h2, p", text: "Secure the site first"))
-    .any(box => box.y >= 0.0 and box.y + box.height <= F64(window_height))
+}
+
+fn is_order_in_sight(tab: BrowserTab, window_height: Int = 800) -> Bool {
+  orders(tab).any(box => box.y >= 0.0 and box.y + box.height <= F64(window_height))
 }
 
 fn scroll_down(tab: BrowserTab, pixels: F64) { tab.scroll_by(css("html"), 0.0, pixels) }
@@ -149,4 +152,53 @@ test "on a phone, the order to secure the oak is in sight at the top, and at the
     scroll_down(tab, tab.bounding_box(question).y - top)
     expect (tab.bounding_box(question).y - top).abs() < 1.0 and is_order_in_sight(tab)
   }
+}
+
+test "it stays in sight all the way down to the full advice, on any phone" {
+  set_time_limit(120s)
+  (width, height) = each((390, 800), (320, 568), (844, 390))
+  tab = open_tab("/")
+  tab.resize(width, height)
+  driving.enter_tree_in_wires(tab)
+  for milepost in ["3", ""] {
+    tab.type("From milepost", milepost)
+    scroll_down(tab, -5000.0)
+    while tab.bounding_box(css(".safety")).y > F64(height) / 2.0 {
+      expect is_order_in_sight(tab, window_height: height)
+      scroll_down(tab, 150.0)
+    }
+  }
+}
+
+test "as it appears, it neither moves nor hides the control that's in use" {
+  set_time_limit(120s)
+  (control, key) = each(
+    (css("#field-first_offset"), "backspace"),
+    (css(".sides label:nth-child(2) input"), "space"),
+    (css(".question[aria-label*='water'] .yes input"), "space"),
+  )
+  for top in [50.0, 350.0, 750.0] {
+    tab = open_tab("/")
+    tab.resize(390, 800)
+    tab.type("Feet from center", "17")
+    tab.focus(control)
+    scroll_down(tab, tab.bounding_box(control).y - top)
+    before = tab.bounding_box(control)
+    expect not tab.has_text(css("main"), "Secure the site first")
+    tab.press(key)
+    expect is_order_in_sight(tab) and tab.bounding_box(control) == before
+    expect not orders(tab).any(order => order.overlaps(before))
+  }
+}
+
+test "nor does it hide a control that the keyboard goes back to" {
+  tab = open_tab("/")
+  tab.resize(390, 800)
+  tab.click("Oak across the road")
+  tab.focus("To milepost")
+  scroll_down(tab, tab.bounding_box("To milepost").y)
+  tab.press("shift+tab")
+  field = tab.bounding_box("From milepost")
+  expect tab.is_focused("From milepost") and field.y >= 0.0
+  expect is_order_in_sight(tab) and not orders(tab).any(order => order.overlaps(field))
 }
