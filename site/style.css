@@ -8,6 +8,8 @@
     "Liberation Sans Narrow", sans-serif-condensed, sans-serif;
   --font-sans: -apple-system, "Segoe UI", Roboto, "Liberation Sans", Arial, sans-serif;
   --radius: 6px;
+  --gutter: clamp(0.5rem, 2vw, 1.5rem);
+  --strip-height: 2.25rem;
   --paper: light-dark(#efece3, #151613);
   --sign-green: #0b6b45;
   --cone-orange: #ff9440;
@@ -16,7 +18,7 @@
 }
 
 body { background: var(--paper) }
-main { max-width: 84rem; margin-inline: auto; padding: 1rem clamp(0.5rem, 2vw, 1.5rem) 3rem }
+main { max-width: 84rem; margin-inline: auto; padding: 1rem var(--gutter) 3rem }
 
 /* The masthead is a stretch of road with a guide sign on it. */
 .masthead {
@@ -140,6 +142,9 @@ main > [role=tabpanel] { margin: 0; padding: 0 }
 /* In one column, the safety advice lies between the questions and the answer. */
 @media (width < 60rem) {
   .desk { grid-template-columns: minmax(0, 1fr) }
+
+  /* A control that gets the focus is brought clear of the strip that repeats the headline. */
+  html { scroll-padding-top: calc(var(--strip-height) + 0.25rem) }
 }
 
 @media print {

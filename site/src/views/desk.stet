@@ -10,9 +10,10 @@ import ./report { Report }
 import ./seasons { Seasons }
 import ./starts { Starts }
 import ./verdicts { Verdicts }
-import ./warning { Warning }
+import ./warning { Warning, WarningStrip }
 
 pub view Desk() {
+  <WarningStrip advice={job.advice}/>
   <Starts/>
   <div class="desk">
     <div class="asking">

@@ -32,3 +32,28 @@ h2 {
 }
 p { margin: 0.1rem 0 0; font-size: 0.95rem }
 ol { margin: 0.4rem 0 0; padding-inline-start: 1.2rem; font-size: 0.95rem; font-weight: 600 }
+
+.strip { display: none }
+@media screen and (width < 60rem) {
+  .strip {
+    display: block;
+    position: sticky;
+    top: 0;
+    z-index: 2;
+    margin: -1rem calc(-1 * var(--gutter)) 0.75rem;
+    border-bottom: 1px solid var(--border);
+    overflow: hidden;
+    font-size: 0.875rem;
+    line-height: var(--strip-height);
+    text-align: center;
+    text-overflow: ellipsis;
+    white-space: nowrap;
+    background: var(--card);
+  }
+  .strip.urgent {
+    font: 700 1.25rem / var(--strip-height) var(--font-heading);
+    text-transform: uppercase;
+    color: #1b1b1b;
+    background: var(--cone-orange);
+  }
+}

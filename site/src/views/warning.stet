@@ -3,6 +3,13 @@ import icons { Icon }
 import ../rules/safety { Advice }
 import ../words/hazards
 
+// In one column the full advice is far down the page, so its headline stays at the top of the
+// window. The strip is there for any advice, so that a danger's arrival can't move a field or cover
+// one.
+pub view WarningStrip(advice: Advice) {
+  <p class="strip" class.urgent={advice is :secure(_, _)}>{hazards.headline(advice)}</p>
+}
+
 pub view Warning(advice: Advice) {
   <section
     class="safety"
