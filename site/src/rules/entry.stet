@@ -179,6 +179,19 @@ pub fn Entry.answer(edit self, question: Question, given: Answer) {
 }
 
 fn Entry.area(self) -> Area? {
+  // The claims about answers lean on this, even while the date is wrong.
+  claim every today: Date {
+    (result is none)
+      == any field: Field { field != :date and typed.is_at_fault(self, field, today) }
+  }
+
+  claim if result is some(area) {
+    every foot: Foot {
+      area.has(foot)
+        == (typed.is_within_mileposts(self, foot) and typed.is_within_offsets(self, foot))
+    }
+  }
+
   (Area { along: @along(), across: @across() }) catch _ { return none }
 }
 
