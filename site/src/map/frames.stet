@@ -57,10 +57,10 @@ pub fn Frame.ticks(self) -> List<Milepost> {
   ticks
 }
 
-// A pin points at the middle of its area. Its head moves up or down if another's is in the way.
-pub data PinSpot { left: F64, point: F64, head: F64 }
+// A pin points at the middle of its area. Its head moves aside if another's is in the way.
+pub data PinSpot { left: F64, point: F64, head_left: F64, head: F64 }
 
-// This is about a pin's size on a phone's map.
+// This is about a pin's height on any map, and its width on a phone's.
 const pin_size = 8.0
 
 pub fn Frame.pin_spots(self, areas: [Area]) -> List<PinSpot> {
@@ -68,15 +68,32 @@ pub fn Frame.pin_spots(self, areas: [Area]) -> List<PinSpot> {
   for area in areas {
     box = @place(area)
     (left, point) = (box.left + box.width / 2.0, box.top + box.height / 2.0)
-    step = if point < 50.0 { pin_size } else { -pin_size }
-    var head = point
-    while is_taken(spots, left, head) and 0.0 < head + step < 100.0 { head += step }
-    spots.push(PinSpot { left, point, head })
+    (head_left, head) = room_near(spots, left, point) else (left, point)
+    spots.push(PinSpot { left, point, head_left, head })
   }
 
   spots
 }
 
+// Steps sideways and up or down, best first. A head that stays over its own milepost reads best.
+const steps_aside: List<(Int, Int)> = List
+  .filled_by(25 * 25, at => (12 - at / 25, 12 - at % 25))
+  .sorted_by(((sideways, down)) => 20 * sideways * sideways + down * down)
+
+fn room_near(spots: [PinSpot], left: F64, point: F64) -> (F64, F64)? {
+  toward_road = if point < 50.0 { pin_size } else { -pin_size }
+  for (sideways, down) in steps_aside {
+    (head_left, head) = (left + F64(sideways) * pin_size, point + F64(down) * toward_road)
+    is_on_map = 0.0 <= head_left <= 100.0 and 0.0 <= head <= 100.0
+    if is_on_map and not is_taken(spots, head_left, head) { return (head_left, head) }
+  }
+
+  none
+}
+
 fn is_taken(spots: [PinSpot], left: F64, head: F64) -> Bool {
-  spots.any(spot => max((spot.left - left).abs(), (spot.head - head).abs()) < pin_size - 1.0)
+  spots.any(
+    spot => (spot.head_left - left).abs() < pin_size - 1.0
+      and (spot.head - head).abs() < pin_size - 0.1
+  )
 }

@@ -31,3 +31,14 @@ test "the frame holds all the damage, and stays on the road" (
   shown = around(:heron_lake, damaged).shown
   expect shown.contains(damaged) and area(0, 10_560, -100, 100).contains(shown)
 }
+
+test "pins that all point at one place still stay apart, and on the map" (a: Along, b: Across) {
+  spots =
+    Frame { shown: area(0, 10_560, -100, 100) }.pin_spots(List.filled(60, area(a, a + 1, b, b + 1)))
+  for at, spot in spots {
+    expect 0.0 <= spot.head_left <= 100.0 and 0.0 <= spot.head <= 100.0
+    for other in spots[..at] {
+      expect (other.head_left - spot.head_left).abs() >= 7.0 or (other.head - spot.head).abs() > 7.7
+    }
+  }
+}

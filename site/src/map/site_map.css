@@ -29,7 +29,7 @@ figcaption { margin: 0 }
   background: repeating-linear-gradient(135deg, var(--tint) 0 7px, #fff 0 12px);
 }
 
-.stem { position: absolute; width: 2px; translate: -50%; background: #fff }
+.stems { position: absolute; inset: 0; width: 100%; height: 100%; stroke: #fff; stroke-width: 2 }
 .pinned { position: absolute; z-index: 1; display: flex; translate: -50% -50% }
 .pinned :global(.pin) { border: 2px solid #fff; box-shadow: 0 1px 4px #0008 }
 

@@ -96,18 +96,19 @@ view DrawingBoard(road: Road, frame: Frame, shares: List<Portion>) {
 }
 
 view Portions(frame: Frame, shares: [Portion]) {
+  live spots = frame.pin_spots(shares.map(portion => portion.area))
+
   for at, portion in shares key at {
     <Patch frame={frame} area={portion.area} class="portion tint-{tint(portion.ruling.verdict)}"/>
   }
-  for at, spot in frame.pin_spots(shares.map(portion => portion.area)) key at {
+  <svg class="stems">
+    for at, spot in @spots key at {
+      <line x1="{spot.left}%" y1="{spot.point}%" x2="{spot.head_left}%" y2="{spot.head}%"/>
+    }
+  </svg>
+  for at, spot in @spots key at {
     portion = shares.get(at) else continue
-    <div
-      class="stem"
-      style.left="{spot.left}%"
-      style.top="{min(spot.head, spot.point)}%"
-      style.height="{(spot.head - spot.point).abs()}%"
-    ></div>
-    <div class="pinned" style.left="{spot.left}%" style.top="{spot.head}%">
+    <div class="pinned" style.left="{spot.head_left}%" style.top="{spot.head}%">
       <Pin number={at + 1} verdict={portion.ruling.verdict}/>
     </div>
   }

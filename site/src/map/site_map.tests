@@ -1,5 +1,6 @@
 import test_tabs { BrowserTab, css, open_tab }
 import ../driving { responsible }
+import ../rules/damage { Work }
 
 with test_tabs
 
@@ -88,4 +89,23 @@ test "a touch that's interrupted marks nothing" {
   tab.cancel_touch()
   expect tab.count(css(".readout")) == 0
   expect fields(tab) == untouched
+}
+
+test "with a whole road damaged, no pin covers another at 1280 wide" {
+  set_time_limit(120s)
+  tab = open_tab("/")
+  tab.resize(1280, 900)
+  tab.click("both sides")
+  tab.type("Feet north of center", "100")
+  tab.type("Feet south of center", "100")
+  for road in Road.all {
+    tab.type("Road", road.title)
+    driving.place(tab, "0", "{road.end}")
+    for work in Work.all {
+      tab.click(work.title)
+      pins = tab.bounding_boxes(css(".map .pin"))
+      expect pins.size == responsible(tab).size
+      for at, pin in pins { expect not pins[..at].any(other => other.overlaps(pin)) }
+    }
+  }
 }
