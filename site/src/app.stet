@@ -5,6 +5,7 @@ import ./county/examples
 import ./job
 import ./rules/records { Record }
 import ./views/desk { Desk }
+import ./views/keeping { Unsaved }
 import ./views/record_book { RecordBook }
 
 const config = site.Config { base: "./" }
@@ -17,7 +18,7 @@ table Screen  | title: Str {
 var screen = Screen.desk
 
 fn try_out(record: Record) {
-  job.swap_in(examples.on_record(record, job.today()), "Damage placed on {record.id}.")
+  job.begin(examples.on_record(record, job.today()), "Damage placed on {record.id}.")
   @screen = :desk
   Window.scroll_into_view("top")
 }
@@ -43,6 +44,7 @@ view Page() {
         :record_book => <RecordBook on.pick={try_out(value)}/>
       }
     </tabs.Panel>
+    <Unsaved/>
   </main>
   <toasts.ToastList/>
 }

@@ -38,3 +38,27 @@ pub fn is_told_to_call_911(tab: BrowserTab) -> Bool {
   first_step = tab.texts(css(".safety li")).first() else return false
   safety_headline(tab) == "secure the site first" and first_step.contains("call 911")
 }
+
+// The ticket's "ditch" is this example, with all four questions answered No.
+pub fn keep_ditch(tab: BrowserTab) {
+  tab.click("Ditch at the town line")
+  rule_out_hazards(tab)
+  answer(tab, "driveway", "no")
+  tab.click("Keep this job")
+}
+
+// Its "tree" is in the wires, with the other two questions answered No.
+pub fn keep_tree(tab: BrowserTab) {
+  tab.click("New job")
+  tab.type("Road", "Mill Creek Road")
+  enter_tree_in_wires(tab)
+  for about in ["still fall", "other way"] { answer(tab, about, "no") }
+  tab.click("Keep this job")
+}
+
+// Returns "Job 1", say, or "" if the job in hand isn't kept.
+pub fn in_hand(tab: BrowserTab) -> Text { tab.texts(css(".job-bar h2")).join("") }
+
+pub fn stored_job(tab: BrowserTab, number: Int) -> Text {
+  tab.stored(:unsent, "kept/{number}") else panic("that job isn't stored")
+}

@@ -1,4 +1,5 @@
-// The job in hand. Only the form is stored, and everything else follows from it and the calendar.
+// The job in hand, which may be one of the kept jobs. Its answer follows from its form and the
+// calendar.
 import storage
 import time { Date }
 import widgets/toasts
@@ -7,7 +8,9 @@ import ./county/examples { Example }
 import ./rules/damage { Answer, Damage, Question }
 import ./rules/entry { Entry, Problem }
 import ./rules/follow_ups
+import ./rules/kept { Kept }
 import ./rules/portions { Portion }
+import ./shelf
 
 var opened_on = today()
 
@@ -16,7 +19,16 @@ pub var calendar_day = today()
 
 // Each tab keeps its own job, so that tomorrow's visit doesn't begin with today's date and answers.
 live saved = storage.slot("job", Example.town_line.entry(@opened_on), area: :session)
-pub live form = @saved.value
+live saved_number = storage.slot<Int?>("job number", none, area: :session)
+
+pub live kept_job: Kept? = if @saved_number.value is some(kept_as) {
+  shelf.jobs.get(kept_as)
+} else {
+  none
+}
+
+pub live number = @kept_job?.number
+pub live form = @kept_job?.form else @saved.value
 
 live reading = @form.read(@calendar_day)
 pub live found: Damage? = if @reading is :ready(ready) { ready } else { none }
@@ -46,10 +58,34 @@ task follow_calendar {
   }
 }
 
+// If a kept job is deleted while it's in hand, its form stays there, unkept.
+task copy_kept_form {
+  restart on @form
+
+  if @kept_job is not none { @saved.set(@form) }
+}
+
+data Hand { number: Int?, form: Entry }
+
+live hand = Hand { number: @number, form: @form }
+
+// Changes the job in hand.
 fn save(take changed: Entry) {
   // Midnight may have passed since the last look, and today's date mustn't be refused.
   @calendar_day = today()
-  @saved.set(changed)
+  if @number is some(kept_as) {
+    shelf.change(kept_as, :fill_in(@form, changed))
+  } else {
+    @saved.set(changed)
+  }
+}
+
+// Puts `next` in hand. That changes a kept job only if it's the one that's in hand already.
+fn move_to(next: Hand) {
+  if next.number == @number { return save(next.form) }
+  @calendar_day = today()
+  @saved_number.set(next.number)
+  @saved.set(next.form)
 }
 
 pub fn fill_in(take changed: Entry) {
@@ -59,33 +95,49 @@ pub fn fill_in(take changed: Entry) {
 }
 
 // Replaces several fields at once, with a chance to get them back.
-pub fn swap_in(take other: Entry, notice: Str) {
-  if other == @form { return }
-  offer_undo(@form, notice)
-  save(other)
+pub fn swap_in(take other: Entry, notice: Str, is_run: Bool = false) {
+  swap(Hand { number: @number, form: other }, notice, is_run)
+}
+
+// Begins an unkept job.
+pub fn begin(take other: Entry, notice: Str, is_run: Bool = false) {
+  swap(Hand { number: none, form: other }, notice, is_run)
 }
 
 // A slide is a run of swaps, and so is a look through the examples. One Undo takes back the run.
-pub fn browse_to(take other: Entry, notice: Str) {
-  if other == @form { return }
-  if offer_undo.running and @last_offer is some(offer) and offer.notice == notice {
-    offer_undo(offer.before, notice)
-  } else {
-    offer_undo(@form, notice)
+fn swap(next: Hand, notice: Str, is_run: Bool) {
+  if next == @hand { return }
+  var before = @hand
+  if is_run and offer_undo.running and @last_offer is some(offer) and offer.notice == notice {
+    before = offer.before
   }
 
-  save(other)
+  move_to(next)
+  offer_undo(Offer { before, after: @hand, notice })
 }
 
-data Offer { before: Entry, notice: Text }
+data Offer { before: Hand, after: Hand, notice: Text }
 
 var last_offer: Offer? = none
 
-action offer_undo(before: Entry, notice: Text) {
+action offer_undo(offer: Offer) {
   restart if running
 
-  @last_offer = Offer { before, notice }
-  if await toasts.show_with_button(notice, "Undo") { save(before) }
+  @last_offer = offer
+  if await toasts.show_with_button(offer.notice, "Undo") { move_to(offer.before) }
+}
+
+// Undo would throw away what another tab has done to the job since.
+task withdraw_stale_undo {
+  restart on @hand
+
+  if @last_offer?.after != @hand { offer_undo.stop() }
+}
+
+// Returns false if the browser couldn't save the job, which stays in hand either way.
+pub fn keep() -> Bool {
+  @saved_number.set(shelf.keep(@form) else return false)
+  true
 }
 
 pub fn answer(question: Question, given: Answer) {

@@ -80,3 +80,35 @@ test "a danger and a doubt outlast a slide or a drag, and stay behind when anoth
     expect driving.is_told_to_call_911(tab) and driving.answers_shown(tab) == reported
   }
 }
+
+test "a slide or a drag changes a kept job, the other shortcuts leave it, and Undo returns to it" {
+  set_time_limit(120s)
+  tab = open_tab("/")
+  driving.keep_tree(tab)
+  own = driving.stored_job(tab, 1)
+  for shortcut in Shortcut.all {
+    use(tab, shortcut, 1)
+    is_same_job = shortcut is :slider | :map
+    expect driving.in_hand(tab) == if is_same_job { "Job 1" } else { "" }
+    expect (driving.stored_job(tab, 1) != own) == is_same_job
+    tab.click("Undo")
+    expect driving.in_hand(tab) == "Job 1" and driving.stored_job(tab, 1) == own
+  }
+}
+
+test "an example begins an unkept job, even if the kept one is just like it" {
+  tab = open_tab("/")
+  tab.click("Keep this job")
+  own = driving.stored_job(tab, 1)
+  tab.click("Ditch at the town line")
+  driving.answer(tab, "water", "yes")
+  expect driving.in_hand(tab) == "" and driving.stored_job(tab, 1) == own
+}
+
+test "keeping a job withdraws the Undo of what came before" {
+  tab = open_tab("/")
+  tab.click("Camp gate pipe")
+  expect tab.is_visible("Undo")
+  tab.click("Keep this job")
+  expect not tab.is_visible("Undo")
+}

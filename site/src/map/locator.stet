@@ -25,7 +25,7 @@ pub view Locator(found: Damage) {
         min="0"
         max={found.road.end.units}
         value={@start.units}
-        on.input={job.browse_to(job.form.slid_to(Milepost.units(value)), "Damage moved.")}
+        on.input={job.swap_in(job.form.slid_to(Milepost.units(value)), "Damage moved.", is_run: true)}
       />
     </div>
     <span class="note">"MP {found.road.end}"</span>

@@ -3,6 +3,7 @@ import icons { Icon }
 import ../job
 import ../map/site_map { SiteMap }
 import ../words/english
+import ./keeping { JobBar }
 import ./layers { Layers }
 import ./messages { Messages }
 import ./questions { Questions }
@@ -15,6 +16,7 @@ import ./warning { Warning, WarningStrip }
 pub view Desk() {
   <WarningStrip advice={job.advice}/>
   <Starts/>
+  <JobBar/>
   <div class="desk">
     <div class="asking">
       <Report/>

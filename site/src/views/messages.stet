@@ -1,6 +1,7 @@
 // A message for each party, ready to copy.
 import icons { Icon }
 import widgets/toasts
+import ../job
 import ../rules/damage { Damage }
 import ../rules/notices { Notice }
 import ../rules/portions { Portion }
@@ -19,7 +20,7 @@ pub view Messages(found: Damage, shares: List<Portion>) {
 }
 
 view Message(notice: Notice, found: Damage, shares: List<Portion>) {
-  live letter = letters.write(notice, found, shares)
+  live letter = letters.write(notice, found, shares, number: job.number)
 
   <article class="message tint-{notice.party.name}">
     <header>

@@ -13,7 +13,7 @@ pub view Starts() {
     for example in Example.all {
       <button
         class="small example"
-        on.click={job.browse_to(example.entry(job.today()), "Example loaded.")}
+        on.click={job.begin(example.entry(job.today()), "Example loaded.", is_run: true)}
       >
         {example.title}
       </button>
@@ -22,6 +22,6 @@ pub view Starts() {
 }
 
 fn start_afresh() {
-  job.swap_in(Entry { road: job.form.road, date: job.today() }, "Form cleared.")
+  job.begin(Entry { road: job.form.road, date: job.today() }, "Form cleared.")
   Window.focus("field-from")
 }

@@ -9,7 +9,8 @@ import ./hazards
 import ./places
 import ./reasons
 
-pub fn write(notice: Notice, found: Damage, shares: [Portion]) -> Text {
+// `number` is the job's, if it's kept.
+pub fn write(notice: Notice, found: Damage, shares: [Portion], number: Int? = none) -> Text {
   paragraphs = [
     warning(found),
     if notice.is_call_out { "" } else { wire_warning(found) },
@@ -22,9 +23,12 @@ pub fn write(notice: Notice, found: Damage, shares: [Portion]) -> Text {
       shares,
     ),
     request(notice),
+    if number is some(kept_as) { closing(kept_as) } else { "" },
   ]
   paragraphs.filter(paragraph => not paragraph.is_empty()).join("\n\n")
 }
+
+fn closing(number: Int) -> Text { "Our job number is {number}." }
 
 fn warning(found: Damage) -> Text {
   advice = safety.advise(found)

@@ -1,0 +1,42 @@
+// Everything that can be done to a kept job. A change is made to the job as it was last saved,
+// which may be newer than the one that was on the screen.
+import ./entry { Entry }
+import ./kept { Kept }
+import ./replies
+
+pub type Change = fill_in(before: Entry, after: Entry)
+
+pub fn apply(edit job: Kept, change: Change) {
+  claim job.number == old job.number
+
+  match change {
+    :fill_in(before, after) => job.form = merged(job.form, before, after)
+  }
+}
+
+// Takes over just what was edited, so that a tab that's behind undoes nothing of another's.
+fn merged(newest: Entry, before: Entry, after: Entry) -> Entry {
+  claim if newest == before { result == after }
+
+  if newest == before { return after }
+  var answered = newest.replies
+  for reply in after.replies {
+    if not before.replies.has(reply) { replies.note(edit answered, reply) }
+  }
+
+  Entry {
+    work: latest(newest.work, before.work, after.work),
+    road: latest(newest.road, before.road, after.road),
+    from: latest(newest.from, before.from, after.from),
+    to: latest(newest.to, before.to, after.to),
+    side: latest(newest.side, before.side, after.side),
+    first_offset: latest(newest.first_offset, before.first_offset, after.first_offset),
+    second_offset: latest(newest.second_offset, before.second_offset, after.second_offset),
+    date: latest(newest.date, before.date, after.date),
+    replies: answered,
+  }
+}
+
+fn latest<T: Equal + Copy + Owned>(newest: T, before: T, after: T) -> T {
+  if after == before { newest } else { after }
+}

@@ -1,0 +1,67 @@
+// The kept jobs, in the browser's storage. Each has a key of its own, so that saving one can't
+// touch another, whichever tab does it.
+import json
+import page
+import storage
+import ./rules/changes { Change }
+import ./rules/entry { Entry }
+import ./rules/kept { Kept }
+
+const prefix = "kept/"
+
+// This area outlasts a crash, too.
+const area = page.StorageArea.unsent
+
+// The changes that the browser wouldn't save. They show in this tab, and are tried again.
+pub var unsaved = Map<Int, List<Change>>()
+
+pub var jobs = Map<Int, Kept>()
+
+task read_at_start { read_all() }
+
+live other_tabs = storage.watch(prefix, on.outside_change: read_all())
+
+fn key_of(number: Int) -> Text { "{prefix}{number}" }
+
+fn numbers_used() -> List<Int> {
+  Storage.keys(area).filter_map(key => key.strip_prefix(prefix)?.to_int())
+}
+
+fn read_all() {
+  @jobs = Map.of(numbers_used().filter_map(number => read(number)), job => (job.number, job))
+}
+
+fn read(number: Int) -> Kept? {
+  var job = try json.try_decode<Kept>(try Storage.get(area, key_of(number)))
+  if job.number != number { return none }
+  for waiting in @unsaved.get(number) else [] { changes.apply(edit job, waiting) }
+  job
+}
+
+// Returns the new job's number, or none if it couldn't be saved.
+pub fn keep(form: Entry) -> Int? {
+  job = Kept { number: (numbers_used().max() else 0) + 1, form }
+  if not Storage.set_if_unchanged(area, key_of(job.number), none, json.encode(job)) { return none }
+  @jobs[job.number] = job
+  job.number
+}
+
+pub fn change(number: Int, made: Change) {
+  @unsaved.get_or_insert(number, []).push(made)
+  save(number)
+}
+
+pub fn try_again() {
+  for number in @unsaved.keys() { save(number) }
+}
+
+fn save(number: Int) {
+  job = read(number) else {
+    _ = @jobs.swap_remove(number)
+    _ = @unsaved.swap_remove(number)
+    return
+  }
+
+  @jobs[number] = job
+  if Storage.set(area, key_of(number), json.encode(job)) { _ = @unsaved.swap_remove(number) }
+}

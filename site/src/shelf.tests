@@ -1,0 +1,65 @@
+import test_tabs { css, open_tab }
+import ./driving { answer, in_hand, keep_ditch, keep_tree, stored_job }
+
+with test_tabs
+
+test "a kept job's messages end with its number, and its changes outlast a reload" {
+  tab = open_tab("/")
+  expect not tab.has_text(css(".letter"), "Our job number")
+  keep_ditch(tab)
+  keep_tree(tab)
+  tab.type("To milepost", "3.01")
+  tab.reload()
+  expect in_hand(tab) == "Job 2" and tab.value("To milepost") == "3.01"
+  expect tab.texts(css(".letter")).map(letter => letter.ends_with(" Our job number is 2."))
+    == [true, true]
+}
+
+test "with the storage full, keeping says so, uses no number, and leaves the job in hand" {
+  tab = open_tab("/")
+  tab.click("Camp gate pipe")
+  tab.set_storage_full(true)
+  tab.click("Keep this job")
+  expect tab.has_text(css(".toast"), "This job couldn't be saved")
+  expect in_hand(tab) == "" and tab.value("From milepost") == "0.596"
+  tab.set_storage_full(false)
+  tab.click("Keep this job")
+  expect in_hand(tab) == "Job 1"
+}
+
+test "a danger that can't be saved still gets its advice, and is saved on another try" {
+  tab = open_tab("/")
+  keep_ditch(tab)
+  own = stored_job(tab, 1)
+  tab.set_storage_full(true)
+  answer(tab, "water", "yes")
+  expect driving.safety_headline(tab) == "secure the site first" and stored_job(tab, 1) == own
+  tab.click("Record book")
+  expect tab.has_text(css(".unsaved"), "Your changes to Job 1 couldn't be saved")
+  tab.set_storage_full(false)
+  tab.click("Try again")
+  expect tab.count(css(".unsaved")) == 0
+  tab.reload()
+  expect driving.safety_headline(tab) == "secure the site first"
+}
+
+test "a tab that has missed another's save undoes none of it" {
+  tab = open_tab("/")
+  keep_ditch(tab)
+  elsewhere = stored_job(tab, 1).replace(`"answer":"no"`, `"answer":"yes"`)
+  tab.store(:unsent, "kept/1", elsewhere, is_heard: false)
+  tab.store(:unsent, "kept/2", elsewhere.replace(`"number":1`, `"number":2`), is_heard: false)
+  tab.click("Blocked pipe")
+  expect stored_job(tab, 1) == elsewhere.replace(`{"work":"ditch"`, `{"work":"pipe"`)
+  keep_tree(tab)
+  expect in_hand(tab) == "Job 3"
+}
+
+test "Undo is withdrawn once another tab has changed the job" {
+  tab = open_tab("/")
+  keep_ditch(tab)
+  tab.type("Slide along the road", "100")
+  expect tab.is_visible("Undo")
+  tab.store(:unsent, "kept/1", stored_job(tab, 1).replace(`"27"`, `"30"`))
+  expect tab.value("Out to (feet)") == "30" and not tab.is_visible("Undo")
+}

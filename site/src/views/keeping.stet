@@ -1,0 +1,36 @@
+// Which job is in hand, and whether it's saved.
+import icons { Icon }
+import widgets/toasts
+import ../job
+import ../shelf
+import ../words/english
+
+pub view JobBar() {
+  <section class="job-bar" aria-label="The job in hand" tabindex="-1">
+    if job.kept_job is some(kept) {
+      <h2>"Job {kept.number}"</h2>
+    } else {
+      <button class="small" on.click={keep()}><Icon name={icons.list_plus}/>"Keep this job"</button>
+      <p class="note">"It isn't on the list."</p>
+    }
+  </section>
+}
+
+fn keep() {
+  if not job.keep() {
+    toasts.show("This job couldn't be saved, so it isn't on the list. The browser's storage may be full.", kind: :error, duration: 20s)
+  }
+}
+
+pub view Unsaved() {
+  live names = shelf.unsaved.keys().sorted().map(number => "Job {number}")
+
+  if not @names.is_empty() {
+    <div class="unsaved" role="alert">
+      <p>
+        "Your changes to {english.list(@names)} couldn't be saved, and will be lost if this tab is closed. The browser's storage may be full."
+      </p>
+      <button class="small" on.click={shelf.try_again()}>"Try again"</button>
+    </div>
+  }
+}
