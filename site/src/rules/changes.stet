@@ -3,14 +3,20 @@
 import ./entry { Entry }
 import ./kept { Kept }
 import ./replies
+import ./securing { Secured }
 
-pub type Change = fill_in(before: Entry, after: Entry)
+pub type Change =
+  | fill_in(before: Entry, after: Entry)
+  | mark_secured(Secured)
+  | take_back_secured
 
 pub fn apply(edit job: Kept, change: Change) {
   claim job.number == old job.number
 
   match change {
     :fill_in(before, after) => job.form = merged(job.form, before, after)
+    :mark_secured(mark) => job.secured = mark
+    :take_back_secured => job.secured = none
   }
 }
 

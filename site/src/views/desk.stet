@@ -3,6 +3,7 @@ import icons { Icon }
 import ../job
 import ../map/site_map { SiteMap }
 import ../words/english
+import ./cones { Cones }
 import ./keeping { JobBar }
 import ./layers { Layers }
 import ./messages { Messages }
@@ -24,6 +25,7 @@ pub view Desk() {
     </div>
     <div class="telling">
       <Warning advice={job.advice}/>
+      if job.kept_job is some(kept) { <Cones kept={kept} found={job.found}/> }
       <Answer/>
       if job.found is some(found) { <Seasons found={found}/> }
     </div>
