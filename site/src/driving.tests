@@ -1,5 +1,6 @@
 // Steps that the page tests share. Their clock starts on March 1, 2027.
 import test_tabs { BrowserTab, css }
+import ./rules/parties { Party }
 
 pub fn place(tab: BrowserTab, from: Str, to: Str) {
   tab.type("From milepost", from)
@@ -61,4 +62,21 @@ pub fn in_hand(tab: BrowserTab) -> Text { tab.texts(css(".job-bar h2")).join("")
 
 pub fn stored_job(tab: BrowserTab, number: Int) -> Text {
   tab.stored(:unsent, "kept/{number}") else panic("that job isn't stored")
+}
+
+// Each party's name in the order of their messages, with its mark if it has one.
+pub fn marks_shown(tab: BrowserTab) -> List<Text> {
+  tab.texts(css(".message h3")).map(title => {
+    party = Party.all.first_where(known => known.title == title) else panic("no such party")
+    mark = tab.texts(css(".message.tint-{party.name} .mark")).first() else return "{party.short}"
+    "{party.short}: {mark}"
+  })
+}
+
+pub fn mark_told(tab: BrowserTab, parties: [Party]) {
+  for party in parties { tab.click("Mark told: {party.title}") }
+}
+
+pub fn letter_to(tab: BrowserTab, party: Party) -> Text {
+  tab.texts(css(".message.tint-{party.name} .letter")).join("")
 }

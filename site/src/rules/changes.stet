@@ -1,7 +1,8 @@
 // Everything that can be done to a kept job. A change is made to the job as it was last saved,
 // which may be newer than the one that was on the screen.
 import ./entry { Entry }
-import ./kept { Kept }
+import ./kept { Kept, Telling }
+import ./parties { Party }
 import ./replies
 import ./securing { Secured }
 
@@ -9,6 +10,8 @@ pub type Change =
   | fill_in(before: Entry, after: Entry)
   | mark_secured(Secured)
   | take_back_secured
+  | mark_told(Party, Telling)
+  | take_back_told(Party, Telling)
 
 pub fn apply(edit job: Kept, change: Change) {
   claim job.number == old job.number
@@ -17,6 +20,12 @@ pub fn apply(edit job: Kept, change: Change) {
     :fill_in(before, after) => job.form = merged(job.form, before, after)
     :mark_secured(mark) => job.secured = mark
     :take_back_secured => job.secured = none
+    :mark_told(party, mark) => if job.last_told(party)?.words != mark.words {
+      job.told.get_or_insert(party, []).push(mark)
+    }
+    :take_back_told(party, mark) => if job.last_told(party) == mark {
+      _ = job.told.get_or_insert(party, []).pop()
+    }
   }
 }
 

@@ -2,12 +2,30 @@
 import json { Json }
 import time { Date }
 import ./entry { Entry }
+import ./ground { Span }
+import ./parties { Party }
+import ./roads { Road }
 import ./securing { Secured }
 
-pub data Kept { key number: Int, form: Entry, secured: Secured? = none }
+// A mark that a party was told these words, about this length of road.
+pub data Telling { day: Date, words: Text, road: Road, along: Span }
+
+// Only a party's last mark can count. The earlier ones stay, so that taking back a mark that was
+// made by mistake doesn't forget what the party really heard.
+pub data Kept {
+  key number: Int,
+  form: Entry,
+  secured: Secured? = none,
+  told: Map<Party, List<Telling>> = Map(),
+}
 
 pub Kept is Json { is_saved = true }
 
 pub fn Kept.is_secured(self, today: Date) -> Bool {
   @secured is some(mark) and @form.read(today) is :ready(damage) and mark.covers(damage)
+}
+
+pub fn Kept.last_told(self, party: Party) -> Telling? {
+  marks = try @told.get(party)
+  marks.last()
 }

@@ -3,46 +3,75 @@ import icons { Icon }
 import widgets/toasts
 import ../job
 import ../rules/damage { Damage }
-import ../rules/notices { Notice }
+import ../rules/outbox { Message }
 import ../rules/portions { Portion }
-import ../words/letters
+import ../shelf
+import ../words/english
 import ./marks { Pin }
 
 pub view Messages(found: Damage, shares: List<Portion>) {
   <section class="panel messages" aria-labelledby="messages-title">
     <h2 id="messages-title">"What to tell them"</h2>
     <div class="letters">
-      for notice in notices.for_damage(found, shares) {
-        <Message notice={notice} found={found} shares={shares}/>
+      for message in outbox.messages(job.kept_job, found, shares) {
+        <Letter message={message} shares={shares}/>
       }
     </div>
   </section>
 }
 
-view Message(notice: Notice, found: Damage, shares: List<Portion>) {
-  live letter = letters.write(notice, found, shares, number: job.number)
-
-  <article class="message tint-{notice.party.name}">
+view Letter(message: Message, shares: List<Portion>) {
+  <article class="message tint-{message.party.name}">
     <header>
       <div>
-        <h3>{notice.party.title}</h3>
+        <h3>{message.party.title}</h3>
         <p class="about">
-          for at in (notice.assigned + notice.disputed).sorted() {
+          for at in message.about {
             <Pin number={at + 1} verdict={shares[at].ruling.verdict}/>
           }
-          <span class="note">{notice.party.phone}</span>
+          <span class="note">{message.party.phone}</span>
         </p>
       </div>
       <button
-        aria-label="Copy the message to {notice.party.title}"
-        on.click={await copy_out(@letter)}
+        aria-label="Copy the message to {message.party.title}"
+        on.click={await copy_out(message.words)}
       >
         <Icon name={icons.clipboard}/>
         "Copy"
       </button>
     </header>
-    <p class="letter">{@letter}</p>
+    <p class="letter">{message.words}</p>
+    if job.number is some(number) { <ToldMark number={number} message={message}/> }
   </article>
+}
+
+view ToldMark(number: Int, message: Message) {
+  live party = message.party
+
+  <footer tabindex="-1">
+    if message.last is some(mark) {
+      <button
+        class="link"
+        aria-label="Take back the mark for {@party.title}"
+        on.click={shelf.change(number, :take_back_told(@party, mark))}
+      >
+        "Take back"
+      </button>
+      if message.is_told() {
+        <b class="mark told">"Told on {english.date(mark.day)}"</b>
+      } else {
+        <b class="mark changed" title="Told on {english.date(mark.day)}">"Changed since told"</b>
+      }
+    }
+    if not message.is_told() {
+      <button
+        aria-label="Mark told: {@party.title}"
+        on.click={shelf.change(number, :mark_told(@party, message.told_on(job.today())))}
+      >
+        "Mark told"
+      </button>
+    }
+  </footer>
 }
 
 fn copy_out(letter: Text) {
