@@ -20,10 +20,10 @@ pub fn apply(edit job: Kept, change: Change) {
     :fill_in(before, after) => job.form = merged(job.form, before, after)
     :mark_secured(mark) => job.secured = mark
     :take_back_secured => job.secured = none
-    :mark_told(party, mark) => if job.last_told(party)?.words != mark.words {
+    :mark_told(party, mark) => if job.last_mark(party)?.words != mark.words {
       job.told.get_or_insert(party, []).push(mark)
     }
-    :take_back_told(party, mark) => if job.last_told(party) == mark {
+    :take_back_told(party, mark) => if job.last_mark(party) == mark {
       _ = job.told.get_or_insert(party, []).pop()
     }
   }

@@ -1,10 +1,11 @@
 import test_tabs { css, open_tab, wait }
-import ../driving { answer, keep_ditch, mark_told, marks_shown }
+import ../driving { answer, keep_ditch, letter_to, mark_told, marks_shown }
 
 with test_tabs
 
 const told = "Told on Mar 1, 2027"
 const changed = "Changed since told"
+const to_stand_down = "Not yet stood down"
 
 test "only a kept job can be marked told, and copying doesn't mark it" {
   tab = open_tab("/")
@@ -41,4 +42,39 @@ test "taking a mark back leaves what the party was told before it" {
   expect marks_shown(tab)[0] == "County: {told}"
   tab.click("Take back the mark for Harlow County Highways")
   expect marks_shown(tab)[0] == "County"
+}
+
+// This is the ticket's fifth case.
+test "a stand-down comes last, and still warns of the wires" {
+  tab = open_tab("/")
+  tab.click("Oak across the road")
+  answer(tab, "wires", "yes")
+  tab.click("Keep this job")
+  mark_told(tab, [:electric, :county, :baptiste])
+  tab.type("Feet north of center", "40")
+  expect marks_shown(tab) == ["Electric: {changed}", "County: {told}", "Baptiste: {to_stand_down}"]
+  expect letter_to(tab, :baptiste)
+    == [
+      "DANGER TO TRAFFIC. There is damage in a lane or on the shoulder and a tree in the wires.",
+      "The site must be secured first, whoever owns it.",
+      "KEEP AWAY from every part of the tree until the electric co-op says the wires are dead.",
+      "Marie Baptiste: we told you of a job on Mill Creek Road at MP 1.870–1.876.",
+      "No part of that job concerns you now. Our job number is 1.",
+    ].join(" ")
+}
+
+test "a stand-down names the place that was told, and its mark can be taken back" {
+  tab = open_tab("/")
+  keep_ditch(tab)
+  mark_told(tab, [:town])
+  tab.type("Road", "Quarry Road")
+  driving.place(tab, "0.5", "0.6")
+  expect letter_to(tab, :town).contains("on Mill Creek Road at MP 2.340–2.430.")
+  mark_told(tab, [:town])
+  expect marks_shown(tab) == ["County"]
+  expect tab.texts(css(".stood-down")) == ["Town of Alder was stood down on Mar 1, 2027. Take back"]
+  tab.click("Take back the mark for Town of Alder")
+  expect marks_shown(tab) == ["County", "Town: {to_stand_down}"]
+  tab.click("Take back the mark for Town of Alder")
+  expect marks_shown(tab) == ["County"] and tab.count(css(".stood-down")) == 0
 }

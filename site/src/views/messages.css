@@ -1,3 +1,4 @@
+.messages { outline: none }
 .letters {
   display: grid;
   grid-template-columns: repeat(auto-fill, minmax(min(26rem, 100%), 1fr));

@@ -3,21 +3,50 @@ import icons { Icon }
 import widgets/toasts
 import ../job
 import ../rules/damage { Damage }
+import ../rules/kept { Kept, Telling }
 import ../rules/outbox { Message }
+import ../rules/parties { Party }
 import ../rules/portions { Portion }
 import ../shelf
 import ../words/english
 import ./marks { Pin }
 
 pub view Messages(found: Damage, shares: List<Portion>) {
-  <section class="panel messages" aria-labelledby="messages-title">
+  live due = outbox.messages(job.kept_job, found, shares)
+
+  <section class="panel messages" aria-labelledby="messages-title" tabindex="-1">
     <h2 id="messages-title">"What to tell them"</h2>
     <div class="letters">
-      for message in outbox.messages(job.kept_job, found, shares) {
+      for message in @due {
         <Letter message={message} shares={shares}/>
       }
     </div>
+    if job.kept_job is some(kept) {
+      for party in Party.all if not @due.any(message => message.party == party) {
+        <StoodDown kept={kept} party={party}/>
+      }
+    }
   </section>
+}
+
+// A stand-down goes once it's told, so this is where its mark can be taken back.
+view StoodDown(kept: Kept, party: Party) {
+  if kept.last_mark(party) is some(mark) {
+    <p class="note stood-down">
+      "{party.title} was stood down on {english.date(mark.day)}. "
+      <TakeBack number={kept.number} party={party} mark={mark}/>
+    </p>
+  }
+}
+
+view TakeBack(number: Int, party: Party, mark: Telling) {
+  <button
+    class="link"
+    aria-label="Take back the mark for {party.title}"
+    on.click={shelf.change(number, :take_back_told(party, mark))}
+  >
+    "Take back"
+  </button>
 }
 
 view Letter(message: Message, shares: List<Portion>) {
@@ -29,6 +58,7 @@ view Letter(message: Message, shares: List<Portion>) {
           for at in message.about {
             <Pin number={at + 1} verdict={shares[at].ruling.verdict}/>
           }
+          if message.is_stand_down { <span class="badge warning">"Stand-down"</span> }
           <span class="note">{message.party.phone}</span>
         </p>
       </div>
@@ -50,14 +80,10 @@ view ToldMark(number: Int, message: Message) {
 
   <footer tabindex="-1">
     if message.last is some(mark) {
-      <button
-        class="link"
-        aria-label="Take back the mark for {@party.title}"
-        on.click={shelf.change(number, :take_back_told(@party, mark))}
-      >
-        "Take back"
-      </button>
-      if message.is_told() {
+      <TakeBack number={number} party={@party} mark={mark}/>
+      if message.is_stand_down {
+        <b class="mark changed">"Not yet stood down"</b>
+      } else if message.is_told() {
         <b class="mark told">"Told on {english.date(mark.day)}"</b>
       } else {
         <b class="mark changed" title="Told on {english.date(mark.day)}">"Changed since told"</b>

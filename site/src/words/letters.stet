@@ -1,8 +1,10 @@
 // The message that goes to each party.
 import ../rules/damage { Damage }
+import ../rules/ground { Span }
 import ../rules/notices { Notice }
 import ../rules/parties { Party }
 import ../rules/portions { Portion }
+import ../rules/roads { Road }
 import ../rules/safety
 import ./english
 import ./hazards
@@ -25,6 +27,20 @@ pub fn write(notice: Notice, found: Damage, shares: [Portion], number: Int? = no
     request(notice),
     if number is some(kept_as) { closing(kept_as) } else { "" },
   ]
+  joined(paragraphs)
+}
+
+// `road` and `along` are what the party was told, and `found` is the damage as it now stands.
+pub fn stand_down(party: Party, road: Road, along: Span, found: Damage, number: Int) -> Text {
+  joined([
+    warning(found),
+    wire_warning(found),
+    "{party.contact}: we told you of a job on {road.title} at {places.along(along)}. No part of that job concerns you now.",
+    closing(number),
+  ])
+}
+
+fn joined(paragraphs: [Text]) -> Text {
   paragraphs.filter(paragraph => not paragraph.is_empty()).join("\n\n")
 }
 
