@@ -17,7 +17,7 @@
   --road-yellow: #f7c531;
 }
 
-body { background: var(--paper) }
+html, body { background: var(--paper) }
 main { max-width: 84rem; margin-inline: auto; padding: 1rem var(--gutter) 3rem }
 
 /* The masthead is a stretch of road with a guide sign on it. */
@@ -47,6 +47,15 @@ main { max-width: 84rem; margin-inline: auto; padding: 1rem var(--gutter) 3rem }
 .masthead [role=tablist] { border: 0; box-shadow: none }
 .masthead [role=tab] { font-weight: 600; color: inherit }
 .masthead [role=tab][aria-selected=true] { color: #fff }
+.to-secure {
+  position: relative;
+  padding: 0.1rem 0.4rem;
+  border-radius: 1rem;
+  font-size: 0.8rem;
+  background: #ffffff26;
+}
+.to-secure svg { display: inline; margin-inline-end: 0.2rem; vertical-align: -0.15em }
+.to-secure.some { color: #1b1b1b; background: var(--cone-orange) }
 main > [role=tabpanel] { margin: 0; padding: 0 }
 
 .desk {
@@ -147,8 +156,15 @@ main > [role=tabpanel] { margin: 0; padding: 0 }
   html { scroll-padding-top: calc(var(--strip-height) + 0.25rem) }
 }
 
+/* Three tabs have to fit a phone, so a cone stands in for the count's words. */
+@media (width < 30rem) {
+  .masthead [role=tablist] { gap: 0.75rem }
+  .masthead [role=tab] { font-size: 0.9rem }
+  .to-secure span { position: absolute; width: 1px; overflow: hidden; clip-path: inset(50%) }
+}
+
 @media print {
-  body { background: none; print-color-adjust: exact }
+  html, body { background: none; print-color-adjust: exact }
   .desk, .telling { display: block }
   .desk section { margin-bottom: 1rem }
   main .starts, main .locator, .asking, .masthead [role=tablist], button, figcaption {

@@ -80,3 +80,20 @@ pub fn mark_told(tab: BrowserTab, parties: [Party]) {
 pub fn letter_to(tab: BrowserTab, party: Party) -> Text {
   tab.texts(css(".message.tint-{party.name} .letter")).join("")
 }
+
+pub fn show_jobs(tab: BrowserTab) { tab.click(css("[role=tab]", showing: "Jobs")) }
+
+pub fn open_job(tab: BrowserTab, number: Int) {
+  show_jobs(tab)
+  tab.click("Open Job {number}")
+}
+
+// Looks at the list, and returns its only job's group and who's to be told of it.
+pub fn listed_as(tab: BrowserTab) -> (Text, Text) {
+  show_jobs(tab)
+  group = tab.attribute(css(".job-list section:has(table)"), "aria-label") else panic("no group")
+  untold = tab.texts(css(".untold")).join("")
+  tab.click("Settle a job")
+  expect tab.texts(css(".job-bar .group")) == [group]
+  (group, untold)
+}

@@ -104,6 +104,11 @@ pub fn begin(take other: Entry, notice: Str, is_run: Bool = false) {
   swap(Hand { number: none, form: other }, notice, is_run)
 }
 
+pub fn open(kept_as: Int) {
+  other = shelf.jobs.get(kept_as) else return
+  swap(Hand { number: kept_as, form: other.form }, "Job {kept_as} opened.", is_run: false)
+}
+
 // A slide is a run of swaps, and so is a look through the examples. One Undo takes back the run.
 fn swap(next: Hand, notice: Str, is_run: Bool) {
   if next == @hand { return }

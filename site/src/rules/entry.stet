@@ -202,7 +202,7 @@ fn Entry.reaches_roadway(self) -> Bool {
   @side == :both or min(first, second) < @road.shoulder
 }
 
-fn Entry.along(self) -> Span {
+pub fn Entry.along(self) -> Span {
   from = read_milepost(@from, :from, @road)
   to = if @to.is_blank() { from } else { read_milepost(@to, :to, @road) }
   span_between(from, to, @road.feet())

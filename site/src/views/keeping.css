@@ -13,6 +13,16 @@
 }
 h2 { margin: 0; font-size: 1.35rem; font-weight: 700; white-space: nowrap }
 p { margin: 0 }
+.group {
+  padding: 0.15rem 0.5rem;
+  border-radius: 1rem;
+  font-size: 0.8rem;
+  font-weight: 600;
+  white-space: nowrap;
+  background: var(--muted);
+}
+.to_secure { color: #1b1b1b; background: var(--cone-orange) }
+.to_tell { color: #1b1b1b; background: #ffdf6e }
 
 .unsaved {
   position: sticky;

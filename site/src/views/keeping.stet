@@ -1,19 +1,29 @@
 // Which job is in hand, and whether it's saved.
 import icons { Icon }
 import widgets/toasts
+import ../county/book
 import ../job
+import ../rules/kept { Kept }
+import ../rules/roster
 import ../shelf
 import ../words/english
 
 pub view JobBar() {
   <section class="job-bar" aria-label="The job in hand" tabindex="-1">
     if job.kept_job is some(kept) {
-      <h2>"Job {kept.number}"</h2>
+      <Heading kept={kept}/>
     } else {
       <button class="small" on.click={keep()}><Icon name={icons.list_plus}/>"Keep this job"</button>
       <p class="note">"It isn't on the list."</p>
     }
   </section>
+}
+
+view Heading(kept: Kept) {
+  live group = roster.row(kept, book.all, job.calendar_day).group
+
+  <h2>"Job {kept.number}"</h2>
+  <p class="group {@group.name}">{@group.title}</p>
 }
 
 fn keep() {

@@ -1,0 +1,14 @@
+.job-list { display: grid; grid-template-columns: minmax(0, 1fr); gap: 1rem }
+.panel { margin: 0; outline: none }
+.mileposts { display: inline-block; overflow-wrap: anywhere }
+.urgent {
+  padding: 0.1rem 0.35rem;
+  border-radius: 4px;
+  font-weight: 600;
+  color: #1b1b1b;
+  background: var(--cone-orange);
+}
+
+/* The groups' columns line up with each other. */
+.job-list :global(th:nth-child(-n + 4)) { width: 23% }
+.job-list :global(th:nth-child(3)) { width: 9% }

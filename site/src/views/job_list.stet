@@ -1,0 +1,105 @@
+// The screen that lists the kept jobs.
+import fields
+import time { Date }
+import extra/data_table { column }
+import ../county/book
+import ../job
+import ../rules/roster { Group, Row }
+import ../shelf
+import ../words/english
+import ../words/hazards
+import ../words/places
+
+pub data Line {
+  number: Int,
+  job: Text,
+  road: Text,
+  mileposts: Text,
+  found: Text,
+  advice: Text,
+  is_urgent: Bool,
+  untold: Text,
+  is_disputed: Bool,
+  problem: Text,
+}
+
+pub Line is fields.Fields
+
+fn line_for(row: Row, today: Date) -> Line {
+  form = row.form
+  Line {
+    number: row.number,
+    job: "Job {row.number}: {form.work.title}",
+    road: form.road.title,
+    mileposts: places.as_entered(form),
+    found: form.date.map(english.date) else "No date",
+    advice: hazards.headline(row.advice),
+    is_urgent: row.advice is :secure(_, _),
+    untold: row.untold.map(party => "{party.short}").join(", "),
+    is_disputed: row.is_disputed,
+    problem: if form.read(today) is :unfinished(problem) { problem.advice } else { "" },
+  }
+}
+
+pub view JobList(on.open: Int) {
+  live rows = shelf.jobs.values().map(kept => roster.row(kept, book.all, job.calendar_day))
+
+  <div class="job-list">
+    if @rows.is_empty() {
+      <p class="panel">"No jobs are kept yet. Settle a job, and press “Keep this job”."</p>
+    } else {
+      for group in Group.all {
+        <Listing group={group} rows={roster.in_group(@rows, group)} on.open={on.open(value)}/>
+      }
+    }
+  </div>
+}
+
+view Listing(group: Group, rows: List<Row>, on.open: Int) {
+  live lines = rows.map(row => line_for(row, job.calendar_day))
+  live columns = [
+    column("job", "Job", sortable: false, cell_class: "wrap"),
+    column("road", "Where", sortable: false, cell_class: "wrap"),
+    column("found", "Found", sortable: false),
+    column("advice", "Advice", sortable: false, cell_class: "wrap"),
+    column("untold", "To be told", sortable: false, cell_class: "wrap"),
+    data_table.actions_column("Actions", width: 80),
+  ]
+  live table = data_table.table(@lines, line => "{line.number}", @columns)
+
+  <section class="panel {group.name}" aria-label={group.title} tabindex="-1">
+    <h2>{group.title} " " <span class="note">"({rows.size})"</span></h2>
+    if not rows.is_empty() {
+      <data_table.Table table={@table} label={group.title}>
+        view cell(line, field) {
+          <Cell line={line} field={field} on.open={on.open(line.number)}/>
+        }
+      </data_table.Table>
+      if @table.page_count > 1 {
+        <data_table.Footer table={@table} label="Pages of {group.title}"/>
+      }
+    }
+  </section>
+}
+
+view Cell(line: Line, field: Str, on.open) {
+  match field {
+    "job" => {
+      <b class="title">{line.job}</b>
+      if line.is_disputed { " " <span class="badge danger">"Disputed"</span> }
+    }
+    "road" => <span>"{line.road}, " <span class="mileposts">{line.mileposts}</span></span>
+    "found" => "{line.found}"
+    "advice" => <span class="advice" class.urgent={line.is_urgent}>{line.advice}</span>
+    "untold" => if not line.problem.is_empty() {
+      <span class="note">"Unfinished. {line.problem}"</span>
+    } else {
+      <span class="untold">
+        if line.untold.is_empty() { "Nobody" } else { "{line.untold}" }
+      </span>
+    }
+    else => <button class="small" aria-label="Open Job {line.number}" on.click={on.open()}>
+      "Open"
+    </button>
+  }
+}

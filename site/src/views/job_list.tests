@@ -1,0 +1,167 @@
+// The numbered cases are those of the ticket that asked for the list.
+import test_tabs { BrowserTab, css, open_tab }
+import ../driving {
+  answer, in_hand, keep_ditch, keep_tree, letter_to, listed_as, mark_told, marks_shown, open_job,
+  show_jobs,
+}
+
+import ../rules/parties { Party }
+
+with test_tabs
+
+const told = "Told on Mar 1, 2027"
+const changed = "Changed since told"
+
+// The rows of a group, without their buttons.
+fn rows_under(tab: BrowserTab, title: Str) -> List<Text> {
+  cells = tab.texts(css("section[aria-label='{title}'] td:not(:last-child)"))
+  cells.chunks(5).map(row => row.join(" | "))
+}
+
+fn count_shown(tab: BrowserTab) -> Text { tab.texts(css(".to-secure")).join("") }
+
+test "an empty list says how to begin one" {
+  tab = open_tab("/")
+  show_jobs(tab)
+  expect tab.has_text(css(".job-list"), "No jobs are kept yet")
+    and count_shown(tab) == "0 to secure"
+}
+
+test "case 1: the most dangerous job comes first, and the list outlasts its tab" {
+  first = open_tab("/")
+  keep_ditch(first)
+  for example in ["Camp gate pipe", "Nobody's pothole"] {
+    first.click(example)
+    first.click("Keep this job")
+  }
+
+  keep_tree(first)
+  expect count_shown(first) == "3 to secure"
+  first.click("Record book")
+  expect count_shown(first) == "3 to secure"
+  first.close()
+
+  tab = open_tab("/")
+  show_jobs(tab)
+  expect rows_under(tab, "Secure the site") == [
+    "Job 4: Fallen tree | Mill Creek Road, MP 3.000–3.005 | Mar 1, 2027 | Secure the site first | Electric, Town",
+    "Job 3: Pothole Disputed | Heron Lake Road, MP 1.295–1.310 | Mar 1, 2027 | Secure the site first | County, Engineer",
+    "Job 2: Blocked pipe | Heron Lake Road, MP 0.596–0.604 | Mar 1, 2027 | Secure the site until you've checked it | County",
+  ]
+  expect rows_under(tab, "Someone to tell") == [
+    "Job 1: Washed-out ditch Disputed | Mill Creek Road, MP 2.340–2.430 | Mar 1, 2027 | No danger to traffic reported | County, Town, Engineer",
+  ]
+  tab.click("Open Job 4")
+  expect in_hand(tab) == "Job 4" and driving.answers_shown(tab) == ["Yes", "No", "No"]
+  expect driving.is_told_to_call_911(tab)
+  for party in [Party.electric, Party.town] {
+    expect letter_to(tab, party).ends_with("Our job number is 4.")
+  }
+}
+
+test "case 2: an answer unsettles just the messages that it changes" {
+  tab = open_tab("/")
+  keep_ditch(tab)
+  mark_told(tab, [:county, :town, :engineer])
+  expect listed_as(tab) == ("Waiting", "Nobody")
+  answer(tab, "driveway", "yes")
+  expect marks_shown(tab) == ["County: {changed}", "Town: {told}", "Okafor", "Engineer: {told}"]
+  expect listed_as(tab) == ("Someone to tell", "County, Okafor")
+  answer(tab, "driveway", "no")
+  expect listed_as(tab) == ("Waiting", "Nobody")
+  expect marks_shown(tab) == ["County: {told}", "Town: {told}", "Engineer: {told}"]
+}
+
+test "case 3: those who drop out are stood down, and then count as never told" {
+  tab = open_tab("/")
+  keep_ditch(tab)
+  mark_told(tab, [:county, :town, :engineer])
+  tab.type("To milepost", "2.38")
+  expect tab.texts(css(".verdicts b")) == ["MP 2.340–2.380 · 211 × 10 ft"]
+  expect driving.responsible(tab) == ["Harlow County Highways"]
+  expect marks_shown(tab)
+    == ["County: {changed}", "Town: Not yet stood down", "Engineer: Not yet stood down"]
+  for party in [Party.town, Party.engineer] {
+    expect letter_to(tab, party).contains("Mill Creek Road at MP 2.340–2.430")
+  }
+
+  mark_told(tab, [:county, :town])
+  expect listed_as(tab) == ("Someone to tell", "Engineer")
+  mark_told(tab, [:engineer])
+  expect marks_shown(tab) == ["County: {told}"] and listed_as(tab) == ("Waiting", "Nobody")
+  tab.type("To milepost", "2.43")
+  expect marks_shown(tab) == ["County: {changed}", "Town", "Engineer"]
+  expect listed_as(tab) == ("Someone to tell", "County, Town, Engineer")
+}
+
+test "case 4: a site is secured only on its ground, and against the dangers known then" {
+  tab = open_tab("/")
+  keep_tree(tab)
+  tab.click("Mark secured")
+  expect listed_as(tab).0 == "Someone to tell" and driving.is_told_to_call_911(tab)
+  expect count_shown(tab) == "0 to secure"
+  tab.type("To milepost", "3.004")
+  expect listed_as(tab).0 == "Someone to tell"
+  tab.type("To milepost", "3.01")
+  expect listed_as(tab).0 == "Secure the site" and count_shown(tab) == "1 to secure"
+  tab.type("To milepost", "3.005")
+  mark_told(tab, [:electric, :town])
+  expect listed_as(tab).0 == "Waiting"
+  tab.type("From milepost", "")
+  expect listed_as(tab).0 == "Secure the site" and marks_shown(tab) == []
+  tab.type("From milepost", "3")
+  expect listed_as(tab).0 == "Waiting"
+  answer(tab, "still fall", "yes")
+  expect listed_as(tab).0 == "Secure the site"
+  expect marks_shown(tab) == ["Electric: {changed}", "Town: {changed}"]
+}
+
+test "case 7: two tabs share one list, and neither undoes the other's work" {
+  (first, second) = (open_tab("/"), open_tab("/"))
+  keep_ditch(first)
+  keep_tree(second)
+  expect (in_hand(first), in_hand(second)) == ("Job 1", "Job 2")
+  open_job(second, 1)
+  mark_told(second, [:town])
+  mark_told(first, [:county])
+  for tab in [first, second] {
+    show_jobs(tab)
+    expect tab.texts(css(".title")) == ["Job 2: Fallen tree", "Job 1: Washed-out ditch"]
+    expect tab.texts(css(".untold")) == ["Electric, Town", "Engineer"]
+  }
+
+  before = [1, 2].map(number => driving.stored_job(first, number))
+  first.click("Settle a job")
+  first.click("Camp gate pipe")
+  answer(first, "water", "yes")
+  expect [1, 2].map(number => driving.stored_job(second, number)) == before
+}
+
+test "an unfinished job's row gives what it can" {
+  tab = open_tab("/")
+  tab.click("New job")
+  tab.click("Keep this job")
+  tab.click("New job")
+  driving.place(tab, "2", "2.1")
+  tab.click("Keep this job")
+  keep_tree(tab)
+  tab.type("To milepost", "30.5")
+  tab.type("Date found", "")
+  show_jobs(tab)
+  expect rows_under(tab, "Secure the site") == [
+    "Job 3: Fallen tree | Mill Creek Road, MP 3–30.5 | No date | Secure the site first | Unfinished. Mill Creek Road runs from milepost 0 to 3.600.",
+    "Job 1: Washed-out ditch | Mill Creek Road, no mileposts | Mar 1, 2027 | Secure the site until you've checked it | Unfinished. Enter the milepost where it starts.",
+    "Job 2: Washed-out ditch | Mill Creek Road, MP 2.000–2.100 | Mar 1, 2027 | Secure the site until you've checked it | Unfinished. Enter its distance from the centerline.",
+  ]
+}
+
+test "Undo brings back the unkept job that opening another replaced" {
+  tab = open_tab("/")
+  keep_tree(tab)
+  own = driving.stored_job(tab, 1)
+  tab.click("Camp gate pipe")
+  open_job(tab, 1)
+  tab.click("Undo")
+  expect in_hand(tab) == "" and tab.value("From milepost") == "0.596"
+  expect driving.stored_job(tab, 1) == own
+}
