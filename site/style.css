@@ -65,6 +65,7 @@ main > [role=tabpanel] { margin: 0; padding: 0 }
   align-items: start;
 }
 .asking, .telling { display: grid; grid-template-columns: minmax(0, 1fr); gap: 1rem }
+.asking { min-width: 0; margin: 0; padding: 0; border: 0 }
 .messages, .layers { grid-column: 1 / -1 }
 .answer > header { display: flex; flex-wrap: wrap; align-items: baseline; gap: 0 0.75rem }
 .answer > header p { flex: 1 1 14rem; margin: 0 }
@@ -110,7 +111,8 @@ main > [role=tabpanel] { margin: 0; padding: 0 }
   opacity: 0;
   cursor: pointer;
 }
-.choices label:hover { background: var(--muted) }
+.choices input:disabled { cursor: not-allowed }
+.choices label:hover:has(:enabled:not(:checked)) { background: var(--muted) }
 .choices label:has(:checked) {
   border-color: var(--primary);
   color: var(--primary-foreground);

@@ -28,6 +28,7 @@ pub live kept_job: Kept? = if @saved_number.value is some(kept_as) {
 }
 
 pub live number = @kept_job?.number
+pub live is_closed = @kept_job?.is_closed else false
 pub live form = @kept_job?.form else @saved.value
 
 live reading = @form.read(@calendar_day)
@@ -96,6 +97,7 @@ pub fn fill_in(take changed: Entry) {
 
 // Replaces several fields at once, with a chance to get them back.
 pub fn swap_in(take other: Entry, notice: Str, is_run: Bool = false) {
+  if @is_closed { return }
   swap(Hand { number: @number, form: other }, notice, is_run)
 }
 
@@ -132,11 +134,12 @@ action offer_undo(offer: Offer) {
   if await toasts.show_with_button(offer.notice, "Undo") { move_to(offer.before) }
 }
 
-// Undo would throw away what another tab has done to the job since.
+// Undo would throw away what another tab has done to the job since, and can't change a closed one.
 task withdraw_stale_undo {
-  restart on @hand
+  restart on @hand, @is_closed
 
-  if @last_offer?.after != @hand { offer_undo.stop() }
+  offer = @last_offer else return
+  if offer.after != @hand or (@is_closed and offer.before.number == @number) { offer_undo.stop() }
 }
 
 // Returns false if the browser couldn't save the job, which stays in hand either way.

@@ -3,6 +3,7 @@
 import json
 import page
 import storage
+import ./county/book
 import ./rules/changes { Change }
 import ./rules/entry { Entry }
 import ./rules/kept { Kept }
@@ -34,7 +35,7 @@ fn read_all() {
 fn read(number: Int) -> Kept? {
   var job = try json.try_decode<Kept>(try Storage.get(area, key_of(number)))
   if job.number != number { return none }
-  for waiting in @unsaved.get(number) else [] { changes.apply(edit job, waiting) }
+  for waiting in @unsaved.get(number) else [] { changes.apply(edit job, waiting, book.all) }
   job
 }
 

@@ -22,6 +22,7 @@ pub view Locator(found: Damage) {
         type="range"
         aria-label="Slide along the road"
         aria-valuetext="Milepost {@start}"
+        disabled={job.is_closed}
         min="0"
         max={found.road.end.units}
         value={@start.units}

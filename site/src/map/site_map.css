@@ -7,6 +7,7 @@ figcaption { margin: 0 }
   user-select: none;
   touch-action: pan-y pinch-zoom;
 }
+.map.closed { cursor: default }
 .readout {
   position: absolute;
   top: 0.4rem;

@@ -25,7 +25,8 @@ pub view SiteMap(road: Road, found: Damage?, shares: List<Portion>) {
     <Ruler frame={@frame}/>
     if found is some(known) { <Locator found={known}/> }
     <figcaption class="note">
-      "Drag on the map to mark the damage. The {road.left} side is at the top, and dashed lines mark the right-of-way."
+      if not job.is_closed { "Drag on the map to mark the damage. " }
+      "The {road.left} side is at the top, and dashed lines mark the right-of-way."
     </figcaption>
   </figure>
 }
@@ -45,7 +46,7 @@ view DrawingBoard(road: Road, frame: Frame, shares: List<Portion>) {
   }
 
   fn begin(event: PointerEvent) {
-    if event.button != 0 { return }
+    if event.button != 0 or job.is_closed { return }
     @press = Press { pointer: event.id, x: event.x, y: event.y, foot: foot_under(event) }
     @sketch = none
   }
@@ -77,6 +78,7 @@ view DrawingBoard(road: Road, frame: Frame, shares: List<Portion>) {
 
   <div
     class="map"
+    class.closed={job.is_closed}
     role="img"
     aria-label="Map of {road.title}. Its numbered portions are listed below."
     on.pointerdown={begin(event)}

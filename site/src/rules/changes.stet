@@ -1,9 +1,12 @@
 // Everything that can be done to a kept job. A change is made to the job as it was last saved,
 // which may be newer than the one that was on the screen.
+import time { Date }
 import ./entry { Entry }
 import ./kept { Kept, Telling }
 import ./parties { Party }
+import ./records { Record }
 import ./replies
+import ./roster
 import ./securing { Secured }
 
 pub type Change =
@@ -12,10 +15,13 @@ pub type Change =
   | take_back_secured
   | mark_told(Party, Telling)
   | take_back_told(Party, Telling)
+  | close(today: Date)
+  | reopen
 
-pub fn apply(edit job: Kept, change: Change) {
+pub fn apply(edit job: Kept, change: Change, records: [Record]) {
   claim job.number == old job.number
 
+  if job.is_closed and change != :reopen { return }
   match change {
     :fill_in(before, after) => job.form = merged(job.form, before, after)
     :mark_secured(mark) => job.secured = mark
@@ -26,6 +32,8 @@ pub fn apply(edit job: Kept, change: Change) {
     :take_back_told(party, mark) => if job.last_mark(party) == mark {
       _ = job.told.get_or_insert(party, []).pop()
     }
+    :close(today) => job.is_closed = roster.row(job, records, today).group == :waiting
+    :reopen => job.is_closed = false
   }
 }
 

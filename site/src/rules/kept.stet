@@ -17,6 +17,7 @@ pub data Kept {
   form: Entry,
   secured: Secured? = none,
   told: Map<Party, List<Telling>> = Map(),
+  is_closed: Bool = false,
 }
 
 pub Kept is Json { is_saved = true }

@@ -12,6 +12,7 @@ pub table Group | title: Str {
   to_secure     | "Secure the site"
   to_tell       | "Someone to tell"
   waiting       | "Waiting"
+  closed        | "Closed"
 }
 
 pub data Row {
@@ -36,7 +37,9 @@ pub fn row(job: Kept, records: [Record], today: Date) -> Row {
     is_disputed = shares.any(portion => portion.ruling.verdict is :disputed(_))
   }
 
-  group: Group = if needs_securing(job, today) {
+  group: Group = if job.is_closed {
+    :closed
+  } else if needs_securing(job, today) {
     :to_secure
   } else if untold.is_empty() {
     :waiting
@@ -49,7 +52,7 @@ pub fn row(job: Kept, records: [Record], today: Date) -> Row {
 
 // Every screen shows this, so it's counted without dividing any damage.
 pub fn count_to_secure(jobs: [Kept], today: Date) -> Int {
-  jobs.count(job => needs_securing(job, today))
+  jobs.count(job => not job.is_closed and needs_securing(job, today))
 }
 
 pub fn in_group(rows: [Row], group: Group) -> List<Row> {

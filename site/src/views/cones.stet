@@ -22,6 +22,7 @@ pub view Cones(kept: Kept, found: Damage?) {
         " "
         <button
           class="link"
+          disabled={kept.is_closed}
           aria-label="Take back the secured mark"
           on.click={shelf.change(kept.number, :take_back_secured)}
         >
@@ -35,6 +36,7 @@ pub view Cones(kept: Kept, found: Damage?) {
     </p>
     if found is some(damage) and not @counts {
       <button
+        disabled={kept.is_closed}
         on.click={shelf.change(kept.number, :mark_secured(securing.mark(damage, job.today())))}
       >
         <Icon name={icons.traffic_cone}/>"Mark secured"

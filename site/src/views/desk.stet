@@ -19,10 +19,10 @@ pub view Desk() {
   <Starts/>
   <JobBar/>
   <div class="desk">
-    <div class="asking">
+    <fieldset class="asking" disabled={job.is_closed}>
       <Report/>
       if not job.questions.is_empty() { <Questions/> }
-    </div>
+    </fieldset>
     <div class="telling">
       <Warning advice={job.advice}/>
       if job.kept_job is some(kept) { <Cones kept={kept} found={job.found}/> }

@@ -1,6 +1,7 @@
 .job-list { display: grid; grid-template-columns: minmax(0, 1fr); gap: 1rem }
 .panel { margin: 0; outline: none }
 .mileposts { display: inline-block; overflow-wrap: anywhere }
+.buttons { display: inline-flex; gap: 0.35rem }
 .urgent {
   padding: 0.1rem 0.35rem;
   border-radius: 4px;
@@ -10,5 +11,5 @@
 }
 
 /* The groups' columns line up with each other. */
-.job-list :global(th:nth-child(-n + 4)) { width: 23% }
+.job-list :global(th:nth-child(-n + 4)) { width: 21% }
 .job-list :global(th:nth-child(3)) { width: 9% }

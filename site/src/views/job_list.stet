@@ -9,6 +9,7 @@ import ../shelf
 import ../words/english
 import ../words/hazards
 import ../words/places
+import ./keeping { JobButtons }
 
 pub data Line {
   number: Int,
@@ -63,7 +64,7 @@ view Listing(group: Group, rows: List<Row>, on.open: Int) {
     column("found", "Found", sortable: false),
     column("advice", "Advice", sortable: false, cell_class: "wrap"),
     column("untold", "To be told", sortable: false, cell_class: "wrap"),
-    data_table.actions_column("Actions", width: 80),
+    data_table.actions_column("Actions", width: 190),
   ]
   live table = data_table.table(@lines, line => "{line.number}", @columns)
 
@@ -72,7 +73,7 @@ view Listing(group: Group, rows: List<Row>, on.open: Int) {
     if not rows.is_empty() {
       <data_table.Table table={@table} label={group.title}>
         view cell(line, field) {
-          <Cell line={line} field={field} on.open={on.open(line.number)}/>
+          <Cell line={line} group={group} field={field} on.open={on.open(line.number)}/>
         }
       </data_table.Table>
       if @table.page_count > 1 {
@@ -82,7 +83,7 @@ view Listing(group: Group, rows: List<Row>, on.open: Int) {
   </section>
 }
 
-view Cell(line: Line, field: Str, on.open) {
+view Cell(line: Line, group: Group, field: Str, on.open) {
   match field {
     "job" => {
       <b class="title">{line.job}</b>
@@ -98,8 +99,9 @@ view Cell(line: Line, field: Str, on.open) {
         if line.untold.is_empty() { "Nobody" } else { "{line.untold}" }
       </span>
     }
-    else => <button class="small" aria-label="Open Job {line.number}" on.click={on.open()}>
-      "Open"
-    </button>
+    else => <span class="buttons">
+      <button class="small" aria-label="Open Job {line.number}" on.click={on.open()}>"Open"</button>
+      <JobButtons number={line.number} group={group}/>
+    </span>
   }
 }

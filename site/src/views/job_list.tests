@@ -86,9 +86,10 @@ test "case 3: those who drop out are stood down, and then count as never told" {
   }
 
   mark_told(tab, [:county, :town])
-  expect listed_as(tab) == ("Someone to tell", "Engineer")
+  expect listed_as(tab) == ("Someone to tell", "Engineer") and not tab.is_visible("Close Job 1")
   mark_told(tab, [:engineer])
   expect marks_shown(tab) == ["County: {told}"] and listed_as(tab) == ("Waiting", "Nobody")
+  expect tab.is_visible("Close Job 1")
   tab.type("To milepost", "2.43")
   expect marks_shown(tab) == ["County: {changed}", "Town", "Engineer"]
   expect listed_as(tab) == ("Someone to tell", "County, Town, Engineer")

@@ -21,6 +21,7 @@ p { margin: 0 }
   white-space: nowrap;
   background: var(--muted);
 }
+.end { display: flex; gap: 0.35rem; margin-inline-start: auto }
 .to_secure { color: #1b1b1b; background: var(--cone-orange) }
 .to_tell { color: #1b1b1b; background: #ffdf6e }
 

@@ -4,7 +4,7 @@ import widgets/toasts
 import ../county/book
 import ../job
 import ../rules/kept { Kept }
-import ../rules/roster
+import ../rules/roster { Group }
 import ../shelf
 import ../words/english
 
@@ -24,11 +24,32 @@ view Heading(kept: Kept) {
 
   <h2>"Job {kept.number}"</h2>
   <p class="group {@group.name}">{@group.title}</p>
+  <span class="end"><JobButtons number={kept.number} group={@group}/></span>
+}
+
+pub view JobButtons(number: Int, group: Group) {
+  if group == :closed {
+    <button class="small" aria-label="Reopen Job {number}" on.click={shelf.change(number, :reopen)}>
+      "Reopen"
+    </button>
+  } else if group == :waiting {
+    <button
+      class="small"
+      aria-label="Close Job {number}"
+      on.click={shelf.change(number, :close(job.today()))}
+    >
+      "Close"
+    </button>
+  }
 }
 
 fn keep() {
   if not job.keep() {
-    toasts.show("This job couldn't be saved, so it isn't on the list. The browser's storage may be full.", kind: :error, duration: 20s)
+    toasts.show(
+      "This job couldn't be saved, so it isn't on the list. The browser's storage may be full.",
+      kind: :error,
+      duration: 20s,
+    )
   }
 }
 

@@ -42,6 +42,7 @@ view StoodDown(kept: Kept, party: Party) {
 view TakeBack(number: Int, party: Party, mark: Telling) {
   <button
     class="link"
+    disabled={job.is_closed}
     aria-label="Take back the mark for {party.title}"
     on.click={shelf.change(number, :take_back_told(party, mark))}
   >
@@ -91,6 +92,7 @@ view ToldMark(number: Int, message: Message) {
     }
     if not message.is_told() {
       <button
+        disabled={job.is_closed}
         aria-label="Mark told: {@party.title}"
         on.click={shelf.change(number, :mark_told(@party, message.told_on(job.today())))}
       >
