@@ -1,5 +1,6 @@
 import icons { Icon }
 import site
+import widgets/dialog
 import widgets/tabs
 import widgets/toasts
 import ./county/examples
@@ -69,5 +70,6 @@ view Page() {
     </tabs.Panel>
     <Unsaved/>
   </main>
+  <dialog.ConfirmDialog/>
   <toasts.ToastList/>
 }

@@ -28,6 +28,7 @@ pub live kept_job: Kept? = if @saved_number.value is some(kept_as) {
 }
 
 pub live number = @kept_job?.number
+pub live deleted_number: Int? = if @kept_job is none { @saved_number.value } else { none }
 pub live is_closed = @kept_job?.is_closed else false
 pub live form = @kept_job?.form else @saved.value
 
@@ -74,18 +75,18 @@ live hand = Hand { number: @number, form: @form }
 fn save(take changed: Entry) {
   // Midnight may have passed since the last look, and today's date mustn't be refused.
   @calendar_day = today()
-  if @number is some(kept_as) {
-    shelf.change(kept_as, :fill_in(@form, changed))
-  } else {
-    @saved.set(changed)
-  }
+  if @number is some(kept_as) { shelf.change(kept_as, :fill_in(@form, changed)) }
+
+  // A kept job may have just turned out to be deleted.
+  if @number is none { @saved.set(changed) }
 }
 
 // Puts `next` in hand. That changes a kept job only if it's the one that's in hand already.
 fn move_to(next: Hand) {
-  if next.number == @number { return save(next.form) }
-  @calendar_day = today()
+  is_same_job = next.number == @number
   @saved_number.set(next.number)
+  if is_same_job { return save(next.form) }
+  @calendar_day = today()
   @saved.set(next.form)
 }
 

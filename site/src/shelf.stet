@@ -13,10 +13,16 @@ const prefix = "kept/"
 // This area outlasts a crash, too.
 const area = page.StorageArea.unsent
 
+// This takes a deleted job's place, so that its number is never used again.
+const deleted = "deleted"
+
 // The changes that the browser wouldn't save. They show in this tab, and are tried again.
 pub var unsaved = Map<Int, List<Change>>()
 
 pub var jobs = Map<Int, Kept>()
+
+// Another version of the page may have saved these. They're left as they are.
+pub var unreadable = List<Int>()
 
 task read_at_start { read_all() }
 
@@ -29,10 +35,13 @@ fn numbers_used() -> List<Int> {
 }
 
 fn read_all() {
-  @jobs = Map.of(numbers_used().filter_map(number => read(number)), job => (job.number, job))
+  numbers = numbers_used().filter(number => Storage.get(area, key_of(number)) != deleted)
+  @jobs = Map.of(numbers.filter_map(number => newest(number)), job => (job.number, job))
+  @unreadable = numbers.filter(number => not @jobs.has(number)).sorted()
+  @unsaved.retain((number, _) => not @unreadable.has(number) and numbers.has(number))
 }
 
-fn read(number: Int) -> Kept? {
+pub fn newest(number: Int) -> Kept? {
   var job = try json.try_decode<Kept>(try Storage.get(area, key_of(number)))
   if job.number != number { return none }
   for waiting in @unsaved.get(number) else [] { changes.apply(edit job, waiting, book.all) }
@@ -57,12 +66,14 @@ pub fn try_again() {
 }
 
 fn save(number: Int) {
-  job = read(number) else {
-    _ = @jobs.swap_remove(number)
-    _ = @unsaved.swap_remove(number)
-    return
-  }
-
+  job = newest(number) else return read_all()
   @jobs[number] = job
   if Storage.set(area, key_of(number), json.encode(job)) { _ = @unsaved.swap_remove(number) }
+}
+
+// Returns false if that couldn't be saved, and the job is still there.
+pub fn delete(number: Int) -> Bool {
+  is_gone = Storage.set(area, key_of(number), deleted)
+  read_all()
+  is_gone
 }

@@ -46,6 +46,9 @@ pub view JobList(on.open: Int) {
   live rows = shelf.jobs.values().map(kept => roster.row(kept, book.all, job.calendar_day))
 
   <div class="job-list">
+    for number in shelf.unreadable {
+      <p class="alert danger">"Job {number} is saved, but this version of the page can't read it."</p>
+    }
     if @rows.is_empty() {
       <p class="panel">"No jobs are kept yet. Settle a job, and press “Keep this job”."</p>
     } else {

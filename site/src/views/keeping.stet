@@ -1,9 +1,11 @@
 // Which job is in hand, and whether it's saved.
 import icons { Icon }
+import widgets/dialog
 import widgets/toasts
 import ../county/book
 import ../job
 import ../rules/kept { Kept }
+import ../rules/parties { Party }
 import ../rules/roster { Group }
 import ../shelf
 import ../words/english
@@ -14,7 +16,13 @@ pub view JobBar() {
       <Heading kept={kept}/>
     } else {
       <button class="small" on.click={keep()}><Icon name={icons.list_plus}/>"Keep this job"</button>
-      <p class="note">"It isn't on the list."</p>
+      <p class="note">
+        if job.deleted_number is some(number) {
+          "Job {number} is no longer on the list."
+        } else {
+          "It isn't on the list."
+        }
+      </p>
     }
   </section>
 }
@@ -41,6 +49,55 @@ pub view JobButtons(number: Int, group: Group) {
       "Close"
     </button>
   }
+  <button
+    class="small icon"
+    aria-label="Delete Job {number}"
+    title="Delete"
+    on.click={ask_to_delete(number)}
+  >
+    <Icon name={icons.trash_2}/>
+  </button>
+}
+
+action ask_to_delete(number: Int) {
+  skip if running
+
+  // The question is asked again if another tab has changed what it should say.
+  loop {
+    detail = what_is_lost(number) else return
+    if not await dialog.confirm(
+      "Delete Job {number}?",
+      detail: detail,
+      accept: "Delete",
+      is_destructive: true,
+    ) {
+      return
+    }
+
+    if what_is_lost(number) == detail { break }
+  }
+
+  if shelf.delete(number) {
+    toasts.show("Job {number} deleted.")
+  } else {
+    toasts.show("The browser couldn't save that, so Job {number} isn't deleted.", kind: :error)
+  }
+}
+
+fn what_is_lost(number: Int) -> Text? {
+  kept = try shelf.newest(number)
+  var sentences = List<Text>()
+  if roster.needs_securing(kept, job.today()) { sentences.push("Its site still needs securing.") }
+  told: List<Text> =
+    Party.all.filter(party => kept.last_told(party) is not none).map(party => "{party.title}")
+  if not told.is_empty() {
+    sentences.push(
+      "{english.list(told)} {if told.size == 1 { "has" } else { "have" }} been told of it, and won't be stood down."
+    )
+  }
+
+  sentences.push("This can't be undone.")
+  sentences.join(" ")
 }
 
 fn keep() {

@@ -57,3 +57,68 @@ test "a tab that's behind can't close a job that needs work, or change one that'
   tab.click("Pothole")
   expect stored_job(tab, 1) == closed and listed_as(tab).0 == "Closed"
 }
+
+fn question_shown(tab: BrowserTab) -> Text { tab.texts(css("dialog p")).join(" ") }
+
+fn confirm(tab: BrowserTab) { tab.click(css("dialog button", text: "Delete")) }
+
+test "case 6: deleting says who has been told, and the number isn't used again" {
+  tab = open_tab("/")
+  keep_waiting_ditch(tab)
+  tab.click("Delete Job 1")
+  expect question_shown(tab)
+    == "Harlow County Highways, Town of Alder and County Engineer have been told of it, and won't be stood down. This can't be undone."
+  tab.click("Cancel")
+  tab.click("Close Job 1")
+  show_jobs(tab)
+  tab.click("Delete Job 1")
+  confirm(tab)
+  expect tab.has_text(css(".job-list"), "No jobs are kept yet") and tab.count(css(".alert")) == 0
+  tab.close()
+  later = open_tab("/")
+  driving.keep_tree(later)
+  expect in_hand(later) == "Job 2"
+}
+
+test "the question is asked again if another tab reports a danger meanwhile" {
+  (first, second) = (open_tab("/"), open_tab("/"))
+  keep_ditch(first)
+  open_job(second, 1)
+  first.click("Delete Job 1")
+  expect question_shown(first) == "This can't be undone."
+  driving.answer(second, "water", "yes")
+  confirm(first)
+  expect question_shown(first) == "Its site still needs securing. This can't be undone."
+  expect in_hand(second) == "Job 1"
+}
+
+test "a job that's deleted in another tab stays in hand, unkept, and doesn't come back" {
+  (first, second) = (open_tab("/"), open_tab("/"))
+  keep_ditch(first)
+  open_job(second, 1)
+  driving.answer(first, "water", "yes")
+  first.click("Delete Job 1")
+  confirm(first)
+  expect second.has_text(css(".job-bar"), "Job 1 is no longer on the list.")
+  expect driving.safety_headline(second) == "secure the site first"
+  second.type("To milepost", "2.5")
+  expect stored_job(first, 1) == "deleted"
+}
+
+test "nor does it come back from a tab that hadn't heard" {
+  tab = open_tab("/")
+  keep_ditch(tab)
+  tab.store(:unsent, "kept/1", "deleted", is_heard: false)
+  driving.answer(tab, "water", "yes")
+  expect stored_job(tab, 1) == "deleted" and in_hand(tab) == "" and tab.count(css(".unsaved")) == 0
+  expect driving.safety_headline(tab) == "secure the site first"
+}
+
+test "a job that can't be read is named, and isn't overwritten" {
+  tab = open_tab("/")
+  tab.store(:unsent, "kept/1", `{"number":1}`)
+  keep_ditch(tab)
+  expect in_hand(tab) == "Job 2" and stored_job(tab, 1) == `{"number":1}`
+  show_jobs(tab)
+  expect tab.is_visible("Job 1 is saved, but this version of the page can't read it.")
+}
