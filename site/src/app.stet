@@ -63,7 +63,7 @@ view Page() {
   <main>
     <tabs.Panel id="screens">
       match @screen {
-        :desk => <Desk/>
+        :desk => <Desk on.open={open_job(value)}/>
         :jobs => <JobList on.open={open_job(value)}/>
         :record_book => <RecordBook on.pick={try_out(value)}/>
       }

@@ -178,7 +178,7 @@ pub fn Entry.answer(edit self, question: Question, given: Answer) {
   replies.note(edit @replies, reply)
 }
 
-fn Entry.area(self) -> Area? {
+pub fn Entry.area(self) -> Area? {
   // The claims about answers lean on this, even while the date is wrong.
   claim every today: Date {
     (result is none)

@@ -9,12 +9,13 @@ import ./layers { Layers }
 import ./messages { Messages }
 import ./questions { Questions }
 import ./report { Report }
+import ./same_ground { SameGround }
 import ./seasons { Seasons }
 import ./starts { Starts }
 import ./verdicts { Verdicts }
 import ./warning { Warning, WarningStrip }
 
-pub view Desk() {
+pub view Desk(on.open: Int) {
   <WarningStrip advice={job.advice}/>
   <Starts/>
   <JobBar/>
@@ -25,6 +26,7 @@ pub view Desk() {
     </fieldset>
     <div class="telling">
       <Warning advice={job.advice}/>
+      <SameGround on.open={on.open(value)}/>
       if job.kept_job is some(kept) { <Cones kept={kept} found={job.found}/> }
       <Answer/>
       if job.found is some(found) { <Seasons found={found}/> }
