@@ -66,6 +66,7 @@ main > [role=tabpanel] { margin: 0; padding: 0 }
 }
 .asking, .telling { display: grid; grid-template-columns: minmax(0, 1fr); gap: 1rem }
 .asking { min-width: 0; margin: 0; padding: 0; border: 0 }
+.asking :is(input:not([type=radio]), select):disabled { opacity: 1; background: var(--muted) }
 .messages, .layers { grid-column: 1 / -1 }
 .answer > header { display: flex; flex-wrap: wrap; align-items: baseline; gap: 0 0.75rem }
 .answer > header p { flex: 1 1 14rem; margin: 0 }

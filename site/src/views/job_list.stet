@@ -47,7 +47,9 @@ pub view JobList(on.open: Int) {
 
   <div class="job-list">
     for number in shelf.unreadable {
-      <p class="alert danger">"Job {number} is saved, but this version of the page can't read it."</p>
+      <p class="alert danger">
+        "Job {number} is saved, but this version of the page can't read it."
+      </p>
     }
     if @rows.is_empty() {
       <p class="panel">"No jobs are kept yet. Settle a job, and press “Keep this job”."</p>
@@ -79,7 +81,7 @@ view Listing(group: Group, rows: List<Row>, on.open: Int) {
           <Cell line={line} group={group} field={field} on.open={on.open(line.number)}/>
         }
       </data_table.Table>
-      if @table.page_count > 1 {
+      if rows.size > data_table.Query {}.page_size {
         <data_table.Footer table={@table} label="Pages of {group.title}"/>
       }
     }

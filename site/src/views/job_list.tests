@@ -1,11 +1,18 @@
 // The numbered cases are those of the ticket that asked for the list.
+import json
 import test_tabs { BrowserTab, css, open_tab }
+import ../county/examples { Example }
 import ../driving {
   answer, in_hand, keep_ditch, keep_tree, letter_to, listed_as, mark_told, marks_shown, open_job,
   show_jobs,
 }
 
+import ../rules/fixtures
+import ../rules/kept { Kept }
 import ../rules/parties { Party }
+import ../rules/outbox
+import ../rules/portions
+import ../rules/securing
 
 with test_tabs
 
@@ -165,4 +172,56 @@ test "Undo brings back the unkept job that opening another replaced" {
   tab.click("Undo")
   expect in_hand(tab) == "" and tab.value("From milepost") == "0.596"
   expect driving.stored_job(tab, 1) == own
+}
+
+// The examples take turns. Every job's parties have been told, and every fourth site is secured.
+fn storm_job(number: Int) -> Kept {
+  today = fixtures.date("2027-03-01")
+  var kept = Kept { number, form: Example.all[number % 6].entry(today) }
+  :ready(found) = kept.form.read(today) else panic("an example can't be read")
+  for message in outbox.messages(kept, found, portions.divide(book.all, found)) {
+    kept.told[message.party] = [message.told_on(today)]
+  }
+
+  if number % 4 == 0 { kept.secured = securing.mark(found, today) }
+  kept
+}
+
+pub fn after_a_storm(jobs: Int) -> BrowserTab {
+  tab = open_tab("/")
+  for number in 1..=jobs {
+    tab.store(:unsent, "kept/{number}", json.encode(storm_job(number)), is_heard: false)
+  }
+
+  tab.reload()
+  tab
+}
+
+test "200 jobs fit a phone, and the pages of a group hold all its jobs in order" {
+  set_time_limit(120s)
+  tab = after_a_storm(200)
+  tab.resize(320, 568)
+  expect not tab.overflows_horizontally(css("html"))
+  show_jobs(tab)
+  expect count_shown(tab) == "150 to secure"
+  for part in ["html", "[role=tablist]"] { expect not tab.overflows_horizontally(css(part)) }
+
+  var listed = tab.texts(css(".to_secure .title"))
+  while tab.is_enabled(css(".to_secure [aria-label='Next page']")) {
+    tab.click(css(".to_secure [aria-label='Next page']"))
+    listed.extend(tab.texts(css(".to_secure .title")))
+  }
+
+  // The oak and the two lots of potholes are on the road.
+  unsecured = List.filled_by(200, at => at + 1).filter(number => number % 4 != 0)
+  in_order = unsecured.filter(number => number % 6 is 1 | 2 | 5)
+    + unsecured.filter(number => number % 6 is 0 | 3 | 4)
+  expect listed.map(title => "{title.cut(':').0}") == in_order.map(number => "Job {number}")
+
+  tab.resize(844, 390)
+  expect tab.bounding_boxes(css(".buttons")).all(box => box.x + box.width <= 844.0 - 16.0)
+  tab.resize(320, 568)
+  tab.click("Open Job 198")
+  expect in_hand(tab) == "Job 198"
+  for part in ["html", ".job-bar"] { expect not tab.overflows_horizontally(css(part)) }
 }
