@@ -78,3 +78,13 @@ test "a stand-down names the place that was told, and its mark can be taken back
   tab.click("Take back the mark for Town of Alder")
   expect marks_shown(tab) == ["County"] and tab.count(css(".stood-down")) == 0
 }
+
+test "a double press doesn't mark the stand-down that moves into the first one's place" {
+  tab = open_tab("/")
+  keep_ditch(tab)
+  mark_told(tab, [:town, :engineer])
+  tab.type("To milepost", "2.38")
+  tab.resize(1280, 900)
+  tab.double_click("Mark told: Town of Alder")
+  expect marks_shown(tab) == ["County", "Engineer: {to_stand_down}"]
+}

@@ -122,3 +122,12 @@ test "a job that can't be read is named, and isn't overwritten" {
   show_jobs(tab)
   expect tab.is_visible("Job 1 is saved, but this version of the page can't read it.")
 }
+
+test "a double press doesn't close the job that moves up the list" {
+  tab = open_tab("/")
+  for _ in 0..3 { keep_waiting_ditch(tab) }
+  show_jobs(tab)
+  tab.resize(1280, 900)
+  tab.double_click("Close Job 1")
+  expect tab.texts(css(".closed .title")) == ["Job 1: Washed-out ditch"]
+}

@@ -19,7 +19,6 @@ h3 { margin: 0; font-size: 1.05rem }
 .about { display: flex; flex-wrap: wrap; align-items: center; gap: 0.3rem; margin: 0.3rem 0 0 }
 .letter { margin: 0.75rem 0 0; font-size: 0.875rem; line-height: 1.35; white-space: pre-wrap }
 
-/* "Told" takes the place of its button, so that a double press can't land on "Take back". */
 footer {
   display: flex;
   flex-wrap: wrap;
