@@ -15,6 +15,9 @@ import ./views/record_book { RecordBook }
 
 const config = site.Config { base: "./" }
 
+// No job is deleted without a yes.
+claim before shelf.delete(_) { dialog.confirm returned true }
+
 table Screen  | title: Str {
   desk        | "Settle a job"
   jobs        | "Jobs"
@@ -55,7 +58,9 @@ view Page() {
         {choice.title}
         if choice == :jobs {
           " "
-          <span class="to-secure" class.some={@to_secure > 0}><Icon name={icons.traffic_cone}/>"{@to_secure}" <span>" to secure"</span></span>
+          <span class="to-secure" class.some={@to_secure > 0}>
+            <Icon name={icons.traffic_cone}/>"{@to_secure}" <span>" to secure"</span>
+          </span>
         }
       }
     </tabs.Tabs>

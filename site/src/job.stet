@@ -20,13 +20,24 @@ pub var calendar_day = today()
 // Each tab has its own job in hand, so that tomorrow's visit doesn't begin with today's answers.
 live saved_number = storage.slot<Int?>("job number", none, area: :session, shows_notice: false)
 
-pub live kept_job: Kept? = if @saved_number.value is some(kept_as) { shelf.jobs.get(kept_as) } else { none }
+pub live kept_job: Kept? = if @saved_number.value is some(kept_as) {
+  shelf.jobs.get(kept_as)
+} else {
+  none
+}
+
 pub live number = @kept_job?.number
 pub live deleted_number: Int? = if @kept_job is none { @saved_number.value } else { none }
 pub live is_closed = @kept_job?.is_closed else false
 
 // A kept job has its own notice when it can't be saved.
-live saved = storage.slot("job", Example.town_line.entry(@opened_on), area: :session, shows_notice: @kept_job is none)
+live saved = storage.slot(
+  "job",
+  Example.town_line.entry(@opened_on),
+  area: :session,
+  shows_notice: @kept_job is none,
+)
+
 pub live form = @kept_job?.form else @saved.value
 
 live reading = @form.read(@calendar_day)

@@ -50,6 +50,9 @@ pub fn newest(number: Int) -> Kept? {
 
 // Returns the new job's number, or none if it couldn't be saved.
 pub fn keep(form: Entry) -> Int? {
+  // It never takes the place of a job, even a deleted one.
+  claim before Storage.set_if_unchanged(_, _, was, _) { was is none }
+
   job = Kept { number: (numbers_used().max() else 0) + 1, form }
   if not Storage.set_if_unchanged(area, key_of(job.number), none, json.encode(job)) { return none }
   @jobs[job.number] = job
@@ -57,6 +60,8 @@ pub fn keep(form: Entry) -> Int? {
 }
 
 pub fn change(number: Int, made: Change) {
+  claim before Storage.set(_, key, text) { key == key_of(number) and text is not none }
+
   @unsaved.get_or_insert(number, []).push(made)
   save(number)
 }
@@ -73,6 +78,8 @@ fn save(number: Int) {
 
 // Returns false if that couldn't be saved, and the job is still there.
 pub fn delete(number: Int) -> Bool {
+  claim before Storage.set(_, key, text) { key == key_of(number) and text is not none }
+
   is_gone = Storage.set(area, key_of(number), deleted)
   read_all()
   is_gone

@@ -26,7 +26,11 @@ pub view Locator(found: Damage) {
         min="0"
         max={found.road.end.units}
         value={@start.units}
-        on.input={job.swap_in(job.form.slid_to(Milepost.units(value)), "Damage moved.", is_run: true)}
+        on.input={job.swap_in(
+          job.form.slid_to(Milepost.units(value)),
+          "Damage moved.",
+          is_run: true,
+        )}
       />
     </div>
     <span class="note">"MP {found.road.end}"</span>

@@ -21,6 +21,36 @@ pub type Change =
 pub fn apply(edit job: Kept, change: Change, records: [Record]) {
   claim job.number == old job.number
 
+  // A closed job can only be reopened, and only a waiting one can be closed.
+  claim if old job.is_closed {
+    identical(job, Kept { ..old job, is_closed: change != :reopen })
+  }
+
+  claim if not old job.is_closed {
+    job.is_closed
+      == (change is :close(today) and roster.row(old job, records, today).group == :waiting)
+  }
+
+  // No edit erases a mark, and no mark changes the form or another mark.
+  claim change is :fill_in(_, _) or job.form == old job.form
+  claim change is :mark_secured(_) | :take_back_secured or job.secured == old job.secured
+  claim every party: Party {
+    (change is :mark_told(marked, _) and marked == party)
+      or (change is :take_back_told(unmarked, _) and unmarked == party)
+      or job.told.get(party) == (old job.told).get(party)
+  }
+
+  // On an open job, each change takes effect.
+  claim if not old job.is_closed {
+    match change {
+      :fill_in(before, after) => old job.form != before or job.form == after
+      :mark_secured(mark) => job.secured == mark
+      :take_back_secured => job.secured is none
+      :mark_told(party, mark) => job.last_mark(party)?.words == mark.words
+      else => true
+    }
+  }
+
   if job.is_closed and change != :reopen { return }
   match change {
     :fill_in(before, after) => job.form = merged(job.form, before, after)
@@ -41,8 +71,17 @@ pub fn apply(edit job: Kept, change: Change, records: [Record]) {
 fn merged(newest: Entry, before: Entry, after: Entry) -> Entry {
   claim if newest == before { result == after }
 
+  // An answer stays, unless this edit answered the same question.
+  claim if newest != before {
+    every reply in newest.replies {
+      result.replies.has(reply) or any given in after.replies {
+        given.question == reply.question and not before.replies.has(given)
+      }
+    }
+  }
+
   if newest == before { return after }
-  var answered = newest.replies
+  var answered = copy newest.replies
   for reply in after.replies {
     if not before.replies.has(reply) { replies.note(edit answered, reply) }
   }

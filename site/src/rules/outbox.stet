@@ -28,34 +28,94 @@ pub fn Message.told_on(self, day: Date) -> Telling {
   Telling { day, words: @words, road: @road, along: @along, is_stand_down: @is_stand_down }
 }
 
-// `job` is none if the damage isn't a kept job's.
-pub fn messages(job: Kept?, found: Damage, shares: [Portion]) -> List<Message> {
-  due = notices.for_damage(found, shares).map(notice => message_for(notice, job, found, shares))
-  kept = job else return due
-  left_out = Party.all.filter(party => not due.any(message => message.party == party))
-  due + left_out.filter_map(party => stand_down_for(party, kept, found))
-}
+// The party's last mark is for the very words of its message, or else it has no message, and either
+// has no mark or was stood down.
+pub spec fn is_up_to_date(party: Party, job: Kept, found: Damage, shares: [Portion]) -> Bool {
+  opaque
 
-fn stand_down_for(party: Party, job: Kept, found: Damage) -> Message? {
-  told = try job.last_told(party)
-  Message {
-    party,
-    words: letters.stand_down(party, told.road, told.along, found, job.number),
-    road: told.road,
-    along: told.along,
-    about: [],
-    last: told,
-    is_stand_down: true,
+  due = notices.for_damage(found, shares)
+  if job.last_mark(party) is some(mark) and not mark.is_stand_down {
+    return any notice in due {
+      notice.party == party
+        and mark.words == letters.write(notice, found, shares, number: job.number)
+    }
   }
+
+  every notice in due { notice.party != party }
 }
 
-fn message_for(notice: Notice, job: Kept?, found: Damage, shares: [Portion]) -> Message {
+// A kept job's stand-downs come last.
+pub fn of_kept(job: Kept, found: Damage, shares: [Portion]) -> List<Message> {
+  claim every party: Party {
+    (any message in result { message.party == party and not message.is_told() })
+      == not is_up_to_date(party, job, found, shares)
+  }
+
+  due = notices.for_damage(found, shares)
+  marked(job, found, shares, due) + stand_downs(job, found, due)
+}
+
+fn marked(job: Kept, found: Damage, shares: [Portion], due: [Notice]) -> List<Message> {
+  claim every party: Party {
+    (any message in result { message.party == party and not message.is_told() })
+      == any notice in due {
+        notice.party == party
+          and job.last_told(party)?.words
+            != letters.write(notice, found, shares, number: job.number)
+      }
+  }
+
+  due.map(notice => Message {
+    ..message_for(notice, found, shares, job.number),
+    last: job.last_told(notice.party),
+  })
+}
+
+pub fn of_unkept(found: Damage, shares: [Portion]) -> List<Message> {
+  notices.for_damage(found, shares).map(notice => message_for(notice, found, shares, none))
+}
+
+fn stand_downs(job: Kept, found: Damage, due: [Notice]) -> List<Message> {
+  // There's one for just the parties that were told, and now have no notice.
+  claim every message in result { message.is_stand_down }
+  claim every party: Party {
+    (any message in result { message.party == party })
+      == (job.last_told(party) is not none and every notice in due { notice.party != party })
+  }
+
+  var messages = List<Message>()
+  for at, party in Party.all {
+    invariant every message in messages { message.is_stand_down }
+    invariant every other: Party {
+      (any message in messages { message.party == other })
+        == (Party.all[..at].has(other)
+          and job.last_told(other) is not none
+          and every notice in due { notice.party != other })
+    }
+
+    told = job.last_told(party) else continue
+    if due.any(notice => notice.party == party) { continue }
+    messages.push(Message {
+      party,
+      words: letters.stand_down(party, told.road, told.along, found, job.number),
+      road: told.road,
+      along: told.along,
+      about: [],
+      last: told,
+      is_stand_down: true,
+    })
+  }
+
+  messages
+}
+
+fn message_for(notice: Notice, found: Damage, shares: [Portion], number: Int?) -> Message {
   Message {
     party: notice.party,
-    words: letters.write(notice, found, shares, number: job?.number),
+    words: letters.write(notice, found, shares, number: number),
     road: found.road,
     along: found.area.along,
     about: (notice.assigned + notice.disputed).sorted(),
-    last: job?.last_told(notice.party),
+    last: none,
   }
 }

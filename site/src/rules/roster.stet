@@ -1,11 +1,14 @@
 // The list of jobs: which group each is in, and in what order.
 import time { Date }
+import ./damage { Damage, Hazard }
 import ./entry { Entry }
+import ./ground { Foot }
 import ./kept { Kept }
-import ./outbox
+import ./outbox { is_up_to_date }
 import ./parties { Party }
-import ./portions
+import ./portions { Portion }
 import ./records { Record }
+import ./replies { Reply }
 import ./safety { Advice }
 
 pub table Group | title: Str {
@@ -25,15 +28,70 @@ pub data Row {
 }
 
 pub fn needs_securing(job: Kept, today: Date) -> Bool {
+  // A form that can't be read rules nothing out.
+  claim if job.form.read(today) is :unfinished(_) { result }
+
+  // A site that isn't known to be safe has been secured foot for foot, against each danger
+  // reported.
+  claim if job.form.read(today) is :ready(found) {
+    result
+      == (safety.advise(found) is not :no_danger
+        and not (job.secured is some(mark)
+          and mark.road == found.road
+          and every foot: Foot { mark.area.has(foot) or not found.area.has(foot) }
+          and every hazard: Hazard {
+            mark.hazards.has(hazard) or found.answer(:hazard(hazard)) != :yes
+          }))
+  }
+
   job.form.advice(today) is not :no_danger and not job.is_secured(today)
 }
 
+fn untold_of(job: Kept, found: Damage, shares: [Portion]) -> List<Party> {
+  claim every party: Party {
+    result.has(party) == not is_up_to_date(party, job, found, shares)
+  }
+
+  due = outbox.of_kept(job, found, shares)
+  var untold = List<Party>()
+  for at, message in due {
+    invariant every party: Party {
+      untold.has(party)
+        == any earlier in due[..at] { earlier.party == party and not earlier.is_told() }
+    }
+
+    if not message.is_told() { untold.push(message.party) }
+  }
+
+  untold
+}
+
 pub fn row(job: Kept, records: [Record], today: Date) -> Row {
+  claim (result.number, result.form, result.advice)
+    == (job.number, job.form, job.form.advice(today))
+  claim (result.group == :closed) == job.is_closed
+  claim (result.group == :to_secure) == (not job.is_closed and needs_securing(job, today))
+
+  // A job waits just when it needs no securing, and nobody is behind on it.
+  claim (result.group == :waiting)
+    == (not job.is_closed
+      and not needs_securing(job, today)
+      and job.form.read(today) is :ready(found)
+      and every party: Party {
+        is_up_to_date(party, job, found, portions.divide(records, found))
+      })
+
+  claim every party: Party {
+    result.untold.has(party)
+      == (job.form.read(today) is :ready(found)
+        and not is_up_to_date(party, job, found, portions.divide(records, found)))
+  }
+
   var untold = List<Party>(), is_disputed = false
   if job.form.read(today) is :ready(found) {
     shares = portions.divide(records, found)
-    due = outbox.messages(job, found, shares)
-    untold = due.filter(message => not message.is_told()).map(message => message.party)
+    untold = untold_of(job, found, shares)
+    prove untold.is_empty() or untold.has(untold[0])
     is_disputed = shares.any(portion => portion.ruling.verdict is :disputed(_))
   }
 
@@ -47,7 +105,31 @@ pub fn row(job: Kept, records: [Record], today: Date) -> Row {
     :to_tell
   }
 
-  Row { number: job.number, form: job.form, advice: job.form.advice(today), group, untold, is_disputed }
+  Row {
+    number: job.number,
+    form: job.form,
+    advice: job.form.advice(today),
+    group,
+    untold,
+    is_disputed,
+  }
+}
+
+// From the foreman's "yes" to the list: a danger that no mark covers can't be out of the first
+// group.
+pub proof fn no_danger_is_buried(
+  job: Kept,
+  records: [Record],
+  reply: Reply,
+  hazard: Hazard,
+  today: Date,
+) {
+  require job.form.replies.has(reply) and replies.has_one_for_each_question(job.form.replies)
+  require reply.question == :hazard(hazard) and reply.answer == :yes and not job.is_closed
+  claim row(job, records, today).group == :to_secure
+    or (job.secured is some(mark) and mark.hazards.has(hazard))
+
+  entry.no_report_is_ignored(job.form, reply, hazard, today)
 }
 
 // Every screen shows this, so it's counted without dividing any damage.
@@ -56,7 +138,24 @@ pub fn count_to_secure(jobs: [Kept], today: Date) -> Int {
 }
 
 pub fn in_group(rows: [Row], group: Group) -> List<Row> {
+  claim is_permutation(result, rows.filter(one => one.group == group))
+  claim every at in 1..result.size { may_follow(result[at - 1], result[at]) }
+
   rows.filter(one => one.group == group).sorted_by(one => (one.rank(), one.number))
+}
+
+spec fn may_follow(above: Row, below: Row) -> Bool {
+  if above.group == :to_secure {
+    if above.advice.names(:wires) != below.advice.names(:wires) {
+      return above.advice.names(:wires)
+    }
+
+    if (above.advice is :secure(_, _)) != (below.advice is :secure(_, _)) {
+      return above.advice is :secure(_, _)
+    }
+  }
+
+  above.number <= below.number
 }
 
 fn Row.rank(self) -> Int {

@@ -19,9 +19,12 @@ pub fn mark(damage: Damage, day: Date) -> Secured {
 }
 
 pub fn Secured.covers(self, damage: Damage) -> Bool {
-  claim result == (@road == damage.road
-    and every foot: Foot { @area.has(foot) or not damage.area.has(foot) }
-    and every hazard: Hazard { @hazards.has(hazard) or damage.answer(:hazard(hazard)) != :yes })
+  claim result
+    == (@road == damage.road
+      and every foot: Foot { @area.has(foot) or not damage.area.has(foot) }
+      and every hazard: Hazard {
+        @hazards.has(hazard) or damage.answer(:hazard(hazard)) != :yes
+      })
 
   @takes_in(damage) and reported(damage).all(hazard => @hazards.has(hazard))
 }

@@ -179,7 +179,7 @@ fn storm_job(number: Int) -> Kept {
   today = fixtures.date("2027-03-01")
   var kept = Kept { number, form: Example.all[number % 6].entry(today) }
   :ready(found) = kept.form.read(today) else panic("an example can't be read")
-  for message in outbox.messages(kept, found, portions.divide(book.all, found)) {
+  for message in outbox.of_kept(kept, found, portions.divide(book.all, found)) {
     kept.told[message.party] = [message.told_on(today)]
   }
 

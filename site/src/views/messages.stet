@@ -12,7 +12,11 @@ import ../words/english
 import ./marks { Pin }
 
 pub view Messages(found: Damage, shares: List<Portion>) {
-  live due = outbox.messages(job.kept_job, found, shares)
+  live due = if job.kept_job is some(kept) {
+    outbox.of_kept(kept, found, shares)
+  } else {
+    outbox.of_unkept(found, shares)
+  }
 
   <section class="panel messages" aria-labelledby="messages-title" tabindex="-1">
     <h2 id="messages-title">"What to tell them"</h2>
