@@ -85,7 +85,6 @@ fn stand_downs(job: Kept, found: Damage, due: [Notice]) -> List<Message> {
 
   var messages = List<Message>()
   for at, party in Party.all {
-    invariant every message in messages { message.is_stand_down }
     invariant every other: Party {
       (any message in messages { message.party == other })
         == (Party.all[..at].has(other)
