@@ -225,3 +225,14 @@ test "200 jobs fit a phone, and the pages of a group hold all its jobs in order"
   expect in_hand(tab) == "Job 198"
   for part in ["html", ".job-bar"] { expect not tab.overflows_horizontally(css(part)) }
 }
+
+test "clicking and typing at random in a kept job, with a second tab open, breaks nothing" {
+  set_time_limit(120s)
+  tab = after_a_storm(4)
+  other = open_tab("/")
+  open_job(tab, 4)
+  tab.run_random_steps(60)
+  tab.reload()
+  for one in [tab, other] { show_jobs(one) }
+  expect tab.texts(css(".job-list td")) == other.texts(css(".job-list td"))
+}

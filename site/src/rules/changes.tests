@@ -1,0 +1,45 @@
+import ../county/book
+import ../county/examples { Example }
+import ./fixtures { date }
+import ./ground { Span }
+
+// Each of these changes one field of the ditch, or answers one question.
+fn edited(form: Entry, which: Int) -> Entry {
+  var changed = form
+  match which {
+    0 => changed.work = :pipe
+    1 => changed.road = :quarry
+    2 => changed.from = "2"
+    3 => changed.to = "2.1"
+    4 => changed.side = :left
+    5 => changed.first_offset = "3"
+    6 => changed.second_offset = "40"
+    7 => changed.date = none
+    else => changed.answer(:hazard(:water), :yes)
+  }
+
+  changed
+}
+
+test "two edits of the same old form both take effect" {
+  (first, second) = (each(0..9), each(0..8))
+  seen = Example.town_line.entry(date("2027-03-01"))
+  for order in [[first, second], [second, first]] {
+    var job = Kept { number: 1, form: seen }
+    for which in order {
+      apply(edit job, :fill_in(seen, edited(seen, which)), book.all)
+    }
+
+    expect job.form == edited(edited(seen, first), second)
+  }
+}
+
+test "a mark that two tabs both make, or both take back, is made or taken back once" {
+  day = date("2027-03-01")
+  earlier = Telling { day, words: "Come.", road: :quarry, along: Span { from: 0, to: 1 } }
+  later = Telling { ..earlier, words: "Come now." }
+  var job = Kept { number: 1, form: Entry { date: day } }
+  for mark in [earlier, later, later] { apply(edit job, :mark_told(:town, mark), book.all) }
+  for _ in 0..2 { apply(edit job, :take_back_told(:town, later), book.all) }
+  expect job.last_told(:town) == earlier
+}
