@@ -1,6 +1,6 @@
 // The list of jobs: which group each is in, and in what order.
 import time { Date }
-import ./damage { Damage, Hazard }
+import ./damage { Answer, Damage, Hazard }
 import ./entry { Entry }
 import ./ground { Foot }
 import ./kept { Kept }
@@ -25,6 +25,8 @@ pub data Row {
   group: Group,
   untold: List<Party>,
   is_disputed: Bool,
+  is_secured: Bool,
+  has_wires: Bool,
 }
 
 pub fn needs_securing(job: Kept, today: Date) -> Bool {
@@ -87,6 +89,14 @@ pub fn row(job: Kept, records: [Record], today: Date) -> Row {
         and not is_up_to_date(party, job, found, portions.divide(records, found)))
   }
 
+  // It says "Secured" just while the mark takes in every damaged foot and every danger reported.
+  claim result.is_secured
+    == (job.secured is some(mark) and job.form.read(today) is :ready(found) and mark.covers(found))
+  claim if result.is_secured { result.group != :to_secure }
+
+  // It says "Wires" just while they're answered yes, whether or not the form can be read.
+  claim result.has_wires == (job.form.answers().get(:hazard(:wires)) == Answer.yes)
+
   var untold = List<Party>(), is_disputed = false
   if job.form.read(today) is :ready(found) {
     shares = portions.divide(records, found)
@@ -105,13 +115,16 @@ pub fn row(job: Kept, records: [Record], today: Date) -> Row {
     :to_tell
   }
 
+  advice = job.form.advice(today)
   Row {
     number: job.number,
     form: job.form,
-    advice: job.form.advice(today),
+    advice,
     group,
     untold,
     is_disputed,
+    is_secured: job.is_secured(today),
+    has_wires: advice is :secure(_, hazards) and hazards.has(:wires),
   }
 }
 

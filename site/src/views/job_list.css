@@ -11,6 +11,7 @@
   color: #1b1b1b;
   background: var(--cone-orange);
 }
+.wires { font-weight: 600; color: #1b1b1b; background: var(--road-yellow) }
 
 /* The groups' columns line up with each other, where there's room. */
 @media (width >= 75rem) {

@@ -1,5 +1,6 @@
 // The screen that lists the kept jobs.
 import fields
+import icons { Icon }
 import time { Date }
 import extra/data_table { column }
 import ../county/book
@@ -21,6 +22,8 @@ pub data Line {
   is_urgent: Bool,
   untold: Text,
   is_disputed: Bool,
+  is_secured: Bool,
+  has_wires: Bool,
   problem: Text,
 }
 
@@ -38,6 +41,8 @@ fn line_for(row: Row, today: Date) -> Line {
     is_urgent: row.advice is :secure(_, _),
     untold: row.untold.map(party => "{party.short}").join(", "),
     is_disputed: row.is_disputed,
+    is_secured: row.is_secured,
+    has_wires: row.has_wires,
     problem: if form.read(today) is :unfinished(problem) { problem.advice } else { "" },
   }
 }
@@ -92,6 +97,10 @@ view Cell(line: Line, group: Group, field: Str, on.open) {
   match field {
     "job" => {
       <b class="title">{line.job}</b>
+      if line.has_wires {
+        " " <span class="badge wires"><Icon name={icons.zap}/>"Wires"</span>
+      }
+      if line.is_secured { " " <span class="badge success">"Secured"</span> }
       if line.is_disputed { " " <span class="badge danger">"Disputed"</span> }
     }
     "road" => <span>"{line.road}, " <span class="mileposts">{line.mileposts}</span></span>

@@ -51,7 +51,7 @@ test "case 1: the most dangerous job comes first, and the list outlasts its tab"
   tab = open_tab("/")
   show_jobs(tab)
   expect rows_under(tab, "Secure the site") == [
-    "Job 4: Fallen tree | Mill Creek Road, MP 3.000–3.005 | Mar 1, 2027 | Secure the site first | Electric, Town",
+    "Job 4: Fallen tree Wires | Mill Creek Road, MP 3.000–3.005 | Mar 1, 2027 | Secure the site first | Electric, Town",
     "Job 3: Pothole Disputed | Heron Lake Road, MP 1.295–1.310 | Mar 1, 2027 | Secure the site first | County, Engineer",
     "Job 2: Blocked pipe | Heron Lake Road, MP 0.596–0.604 | Mar 1, 2027 | Secure the site until you've checked it | County",
   ]
@@ -157,10 +157,39 @@ test "an unfinished job's row gives what it can" {
   tab.type("Date found", "")
   show_jobs(tab)
   expect rows_under(tab, "Secure the site") == [
-    "Job 3: Fallen tree | Mill Creek Road, MP 3–30.5 | No date | Secure the site first | Unfinished. Mill Creek Road runs from milepost 0 to 3.600.",
+    "Job 3: Fallen tree Wires | Mill Creek Road, MP 3–30.5 | No date | Secure the site first | Unfinished. Mill Creek Road runs from milepost 0 to 3.600.",
     "Job 1: Washed-out ditch | Mill Creek Road, no mileposts | Mar 1, 2027 | Secure the site until you've checked it | Unfinished. Enter the milepost where it starts.",
     "Job 2: Washed-out ditch | Mill Creek Road, MP 2.000–2.100 | Mar 1, 2027 | Secure the site until you've checked it | Unfinished. Enter its distance from the centerline.",
   ]
+}
+
+// Looks at the list, and returns the badges on its rows.
+fn badges(tab: BrowserTab) -> List<Text> {
+  show_jobs(tab)
+  shown = tab.texts(css(".job-list .badge"))
+  tab.click("Settle a job")
+  shown
+}
+
+// The oak is disputed while the co-op's permit waits on the question about wires.
+test "a row says Secured while that mark counts, and Wires while they're answered yes" {
+  tab = open_tab("/")
+  tab.click("Oak across the road")
+  tab.click("Keep this job")
+  expect badges(tab) == ["Disputed"]
+  answer(tab, "wires", "yes")
+  expect badges(tab) == ["Wires"]
+  tab.click("Mark secured")
+  expect badges(tab) == ["Wires", "Secured"]
+  tab.type("Feet north of center", "60")
+  expect badges(tab) == ["Wires"]
+  tab.type("Feet north of center", "")
+  expect badges(tab) == ["Wires"]
+  tab.type("Feet north of center", "52")
+  answer(tab, "wires", "unsure")
+  expect badges(tab) == ["Secured", "Disputed"]
+  answer(tab, "still fall", "yes")
+  expect badges(tab) == ["Disputed"]
 }
 
 test "Undo brings back the unkept job that opening another replaced" {
