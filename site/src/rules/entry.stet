@@ -284,6 +284,30 @@ pub fn Entry.placed_at(self, area: Area) -> Entry {
   }
 }
 
+// Widens the damage to take in another's that shares a foot with it, or is none if either can't be
+// read. The mileposts are taken as they were typed.
+pub fn Entry.stretched_over(self, other: Entry) -> Entry? {
+  (ours, theirs) = (try @area(), try other.area())
+  if ours.contains(theirs) { return self }
+  (our_low, our_high) = @typed_ends() catch _ { return none }
+  (their_low, their_high) = other.typed_ends() catch _ { return none }
+  Entry {
+    ..@placed_at(ours.stretched_over(theirs)),
+    from: if their_low.feet < our_low.feet { their_low.text } else { our_low.text },
+    to: if their_high.feet > our_high.feet { their_high.text } else { our_high.text },
+  }
+}
+
+data End { text: Text, feet: Int }
+
+// The lower comes first.
+fn Entry.typed_ends(self) -> (End, End) {
+  from = End { text: @from, feet: read_milepost(@from, :from, @road) }
+  if @to.is_blank() { return (from, from) }
+  to = End { text: @to, feet: read_milepost(@to, :to, @road) }
+  if from.feet <= to.feet { (from, to) } else { (to, from) }
+}
+
 // Moves the damage to begin at a milepost, or as near it as the end of the road allows.
 pub fn Entry.slid_to(self, start: Milepost) -> Entry {
   claim result == Entry { ..self, from: result.from, to: result.to }

@@ -32,6 +32,10 @@ pub fn Span.overlaps(self, other: Span) -> Bool { @from < other.to and other.fro
 
 pub fn Span.contains(self, other: Span) -> Bool { @from <= other.from and other.to <= @to }
 
+pub fn Span.stretched_over(self, other: Span) -> Span {
+  Span { from: min(@from, other.from), to: max(@to, other.to) }
+}
+
 pub data Area { along: Span, across: Span }
 
 // Returns the smallest area that has both feet.
@@ -74,6 +78,10 @@ pub fn Area.contains(self, other: Area) -> Bool {
   prove other.has(Foot { along: other.along.to - 1, across: other.across.to - 1 })
 
   @along.contains(other.along) and @across.contains(other.across)
+}
+
+pub fn Area.stretched_over(self, other: Area) -> Area {
+  Area { along: @along.stretched_over(other.along), across: @across.stretched_over(other.across) }
 }
 
 pub fn Area.side(self) -> Side {
