@@ -72,3 +72,46 @@ test "a call can't be added to a closed job, or across roads, kinds or an unread
     expect joined(form, odd) is none and joined(odd, form) is none
   }
 }
+
+fn answered(form: Entry, question: Question, given: Answer?) -> Entry {
+  var changed = form
+  if given is some(answer) { changed.answer(question, answer) }
+  changed
+}
+
+// How the second call lies against the first, which is at MP 1 to 2.
+table Lie | from: Str | to: Str | is_first_whole: Bool | is_second_whole: Bool {
+  same    | "1"       | "2"     | true                 | true
+  inside  | "1.2"     | "1.8"   | true                 | false
+  around  | "0.5"     | "2.5"   | false                | true
+  astride | "1.5"     | "2.5"   | false                | false
+}
+
+test "no danger or doubt is lost, and otherwise the kept job's answer comes first where it holds" {
+  lie = each(Lie.all)
+  question = each(Question.hazard(:water), Question.hazard(:wires), Question.driveway(:okafor))
+  choices: List<Answer?> = [none, some(:yes), some(:no), some(:unsure)]
+  for first in choices {
+    for second in choices {
+      form = joined(
+        answered(ditch(("1", "2"), :right, ("17", "27")), question, first),
+        answered(ditch((lie.from, lie.to), :right, ("17", "27")), question, second),
+      ) else panic("the call wasn't added")
+
+      // A no holds only if its call took in all of the new ground.
+      own = if first == Answer.no and not lie.is_first_whole { none } else { first }
+      heard = if second == Answer.no and not lie.is_second_whole { none } else { second }
+      expected = if question is :hazard(_) and [own, heard].has(Answer.yes) {
+        some(Answer.yes)
+      } else if question is :hazard(_) and [own, heard].has(Answer.unsure) {
+        some(Answer.unsure)
+      } else if own is none {
+        heard
+      } else {
+        own
+      }
+
+      expect form.answers().get(question) == expected and form.replies.size <= 1
+    }
+  }
+}
