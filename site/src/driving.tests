@@ -48,6 +48,11 @@ pub fn keep_ditch(tab: BrowserTab) {
   tab.click("Keep this job")
 }
 
+pub fn keep_waiting_ditch(tab: BrowserTab) {
+  keep_ditch(tab)
+  mark_told(tab, [:county, :town, :engineer])
+}
+
 // Its "tree" is in the wires, with the other two questions answered No.
 pub fn keep_tree(tab: BrowserTab) {
   tab.click("New job")

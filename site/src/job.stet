@@ -157,6 +157,13 @@ pub fn keep() -> Bool {
   true
 }
 
+// Adds the unkept job in hand to a kept one, which takes its place.
+pub fn add_to(kept_as: Int) {
+  @calendar_day = today()
+  shelf.add_call(kept_as, @form, @calendar_day)
+  @saved_number.set(kept_as)
+}
+
 pub fn answer(question: Question, given: Answer) {
   if @answers.get(question) == given { return }
   var answered = @form

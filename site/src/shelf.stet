@@ -3,7 +3,9 @@
 import json
 import page
 import storage
+import time { Date }
 import ./county/book
+import ./rules/additions
 import ./rules/changes { Change }
 import ./rules/entry { Entry }
 import ./rules/kept { Kept }
@@ -74,6 +76,19 @@ fn save(number: Int) {
   job = newest(number) else return read_all()
   @jobs[number] = job
   if Storage.set(area, key_of(number), json.encode(job)) { _ = @unsaved.swap_remove(number) }
+}
+
+pub type Refusal = has_changed | not_saved
+
+// Unlike a change, an addition is saved at once or not made at all.
+pub fn add_call(number: Int, call: Entry, today: Date) {
+  // Another tab may have changed the job since the addition was offered.
+  read_all()
+  was = @jobs.get(number) else fail Refusal.has_changed
+  job = additions.added(was, call, today) else fail Refusal.has_changed
+  if not Storage.set(area, key_of(number), json.encode(job)) { fail Refusal.not_saved }
+  @jobs[number] = job
+  _ = @unsaved.swap_remove(number)
 }
 
 // Returns false if that couldn't be saved, and the job is still there.

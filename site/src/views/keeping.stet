@@ -11,7 +11,7 @@ import ../shelf
 import ../words/english
 
 pub view JobBar() {
-  <section class="job-bar" aria-label="The job in hand" tabindex="-1">
+  <section class="job-bar" id="job-bar" aria-label="The job in hand" tabindex="-1">
     if job.kept_job is some(kept) {
       <Heading kept={kept}/>
     } else {

@@ -1,12 +1,9 @@
 import test_tabs { BrowserTab, css, open_tab }
-import ../driving { in_hand, keep_ditch, listed_as, mark_told, open_job, show_jobs, stored_job }
+import ../driving {
+  in_hand, keep_ditch, keep_waiting_ditch, listed_as, mark_told, open_job, show_jobs, stored_job,
+}
 
 with test_tabs
-
-fn keep_waiting_ditch(tab: BrowserTab) {
-  keep_ditch(tab)
-  mark_told(tab, [:county, :town, :engineer])
-}
 
 test "case 6: a closed job can be read or reopened, but not changed" {
   tab = open_tab("/")

@@ -1,5 +1,7 @@
-// Names the other open jobs that share ground with the one in hand.
+// Names the other open jobs that share ground with the one in hand, and offers to add it to one.
+import widgets/toasts
 import ../job
+import ../rules/additions
 import ../rules/twins
 import ../shelf
 import ../words/hazards
@@ -20,6 +22,11 @@ pub view SameGround(on.open: Int) {
               "Job {other.number}, {other.form.work.title.lower_ascii()}: "
               <b class.urgent={advice is :secure(_, _)}>{hazards.headline(advice)}</b>
             </p>
+            if job.number is none and additions.can_add(other, job.form, job.calendar_day) {
+              <button class="small" on.click={add_to(other.number)}>
+                "Add to Job {other.number}"
+              </button>
+            }
             <button
               class="small"
               aria-label="Open Job {other.number}"
@@ -32,4 +39,18 @@ pub view SameGround(on.open: Int) {
       </ul>
     </section>
   }
+}
+
+fn add_to(number: Int) {
+  job.add_to(number) catch refusal {
+    why = match refusal {
+      :has_changed => "Job {number} has just changed, so this call wasn't added to it."
+      :not_saved => "The addition couldn't be saved, so Job {number} is as it was. The browser's storage may be full."
+    }
+
+    return toasts.show(why, kind: :error, duration: 20s)
+  }
+
+  // The button has gone, and there may be questions to answer again.
+  Window.focus("job-bar")
 }

@@ -1,5 +1,8 @@
 import test_tabs { BrowserTab, css, open_tab }
-import ../driving { in_hand, keep_ditch, keep_tree, place, responsible }
+import ../driving {
+  answer, answers_shown, in_hand, keep_ditch, keep_tree, keep_waiting_ditch, listed_as, marks_shown,
+  place, responsible, stored_job,
+}
 
 with test_tabs
 
@@ -44,4 +47,183 @@ test "a closed job isn't named, nor one at the same mileposts of another road" {
   tab.click("Close Job 1")
   tab.click("Open Job 2")
   expect in_hand(tab) == "Job 2" and named(tab) == []
+}
+
+// The cases from here on are those of the ticket that asked for "Add to Job 1".
+
+fn enter_call(tab: BrowserTab, from: Str, to: Str, near: Str, far: Str) {
+  tab.click("New job")
+  place(tab, from, to)
+  tab.type("Feet from center", near)
+  tab.type("Out to (feet)", far)
+  driving.rule_out_hazards(tab)
+}
+
+// This is case 2's second call, which runs past the ditch's end and its far edge.
+fn enter_longer_call(tab: BrowserTab) { enter_call(tab, "2.42", "2.45", "20", "30") }
+
+// Which job is in hand, and what its form says of the place.
+fn shown(tab: BrowserTab) -> Text {
+  [from, to, first, second] = ["from", "to", "first_offset", "second_offset"].map(
+    field => tab.value(css("#field-{field}"))
+  ) else panic("there are four fields")
+  side = tab.texts(css(".sides label:has(:checked)")).join("").lower_ascii()
+  name = if in_hand(tab).is_empty() { "Unkept" } else { in_hand(tab) }
+  "{name}: MP {from} to {to}, {side}, {first} and {second}"
+}
+
+fn buttons(tab: BrowserTab) -> List<Text> { tab.texts(css(".same-ground button")) }
+
+const longer_call = "Unkept: MP 2.42 to 2.45, south side, 20 and 30"
+const stretched_ditch = "Job 1: MP 2.34 to 2.45, south side, 17 and 30"
+
+test "adding, case 1: a call inside the job changes nothing, and uses no number" {
+  tab = open_tab("/")
+  keep_waiting_ditch(tab)
+  ditch = stored_job(tab, 1)
+  enter_call(tab, "2.37", "2.39", "20", "24")
+  tab.click("Add to Job 1")
+  expect shown(tab) == "Job 1: MP 2.34 to 2.43, south side, 17 and 27"
+  expect answers_shown(tab) == ["No", "No", "No", "No"] and tab.is_focused(css(".job-bar"))
+  expect listed_as(tab) == ("Waiting", "Nobody") and stored_job(tab, 1) == ditch
+  keep_tree(tab)
+  expect in_hand(tab) == "Job 2"
+}
+
+test "adding, case 2: a longer call stretches the job, in every tab" {
+  set_time_limit(120s)
+  (tab, other) = (open_tab("/"), open_tab("/"))
+  keep_waiting_ditch(tab)
+  driving.open_job(other, 1)
+  enter_longer_call(tab)
+  tab.click("Add to Job 1")
+  expect shown(tab) == stretched_ditch
+  tab.reload()
+  for one in [tab, other] {
+    expect shown(one) == stretched_ditch
+    expect answers_shown(one) == ["Not sure", "Not sure", "Not sure", "Not sure"]
+    expect responsible(one).size == 6 and responsible(one).last() == "Town of Alder"
+    expect one.texts(css(".verdicts b")).last() == "MP 2.410–2.450 · 211 × 13 ft"
+    expect marks_shown(one).filter(mark => mark.ends_with("Changed since told"))
+      == ["County", "Town", "Engineer"].map(party => "{party}: Changed since told")
+  }
+}
+
+test "adding, case 4: a job that comes to cross the centerline is on both sides, with its own date" {
+  tab = open_tab("/")
+  tab.click("Pothole")
+  tab.type("Road", "Quarry Road")
+  place(tab, "0.5", "0.51")
+  tab.click("east side")
+  tab.type("Feet from center", "2")
+  tab.type("Out to (feet)", "8")
+  tab.type("Date found", "2027-02-27")
+  tab.click("Keep this job")
+
+  tab.click("New job")
+  tab.click("Pothole")
+  place(tab, "0.52", "0.505")
+  tab.click("both sides")
+  tab.type("Feet west of center", "4")
+  tab.type("Feet east of center", "3")
+  tab.click("Add to Job 1")
+  expect shown(tab) == "Job 1: MP 0.5 to 0.52, both sides, 4 and 8"
+  expect tab.value("Date found") == "2027-02-27" and responsible(tab) == ["Harlow County Highways"]
+  expect tab.texts(css(".verdicts b")) == ["MP 0.500–0.520 · 106 × 12 ft"]
+}
+
+test "adding, case 5: it's offered just for an unkept call of the same kind that can be read" {
+  tab = open_tab("/")
+  keep_waiting_ditch(tab)
+  enter_longer_call(tab)
+  tab.click("Blocked pipe")
+  expect buttons(tab) == ["Open"]
+  tab.click("Washed-out ditch")
+  expect buttons(tab) == ["Add to Job 1", "Open"]
+  tab.type("Date found", "2027-03-02")
+  expect buttons(tab) == ["Open"]
+  tab.click("Today")
+  tab.click("Keep this job")
+  expect buttons(tab) == ["Open"]
+}
+
+test "adding, case 6: of two jobs that are named, just the chosen one changes" {
+  tab = open_tab("/")
+  keep_waiting_ditch(tab)
+  enter_longer_call(tab)
+  tab.click("Keep this job")
+  ditch = stored_job(tab, 1)
+  enter_call(tab, "2.425", "2.46", "20", "24")
+  expect buttons(tab) == ["Add to Job 1", "Open", "Add to Job 2", "Open"]
+  tab.click("Add to Job 2")
+  expect shown(tab) == "Job 2: MP 2.42 to 2.46, south side, 20 and 30"
+  expect stored_job(tab, 1) == ditch
+}
+
+test "adding, case 7: with the storage full, both stay as they were, and nothing waits to be saved" {
+  tab = open_tab("/")
+  keep_waiting_ditch(tab)
+  ditch = stored_job(tab, 1)
+  enter_longer_call(tab)
+  tab.set_storage_full(true)
+  tab.click("Add to Job 1")
+  expect tab.has_text(css(".toast[data-kind=error]"), "The addition couldn't be saved")
+  expect shown(tab) == longer_call and answers_shown(tab) == ["No", "No", "No"]
+  expect stored_job(tab, 1) == ditch and tab.count(css(".unsaved")) == 0
+  driving.show_jobs(tab)
+  expect tab.texts(css(".waiting .title")) == ["Job 1: Washed-out ditch"]
+  tab.click("Settle a job")
+  tab.set_storage_full(false)
+  tab.click("Add to Job 1")
+  expect shown(tab) == stretched_ditch
+}
+
+test "wires in a second call bring a secured job back to be secured" {
+  tab = open_tab("/")
+  keep_tree(tab)
+  answer(tab, "wires", "no")
+  tab.click("Mark secured")
+  tab.click("New job")
+  driving.enter_tree_in_wires(tab)
+  tab.click("Add to Job 1")
+  expect answers_shown(tab) == ["Yes", "No", "No"] and driving.is_told_to_call_911(tab)
+  expect listed_as(tab) == ("Secure the site", "Electric, Town")
+  expect tab.has_text(css(".cones"), "but another danger has been reported since")
+}
+
+test "a tab that's behind adds to the job as it was last saved, or says that it can't" {
+  set_time_limit(120s)
+  tab = open_tab("/")
+  keep_waiting_ditch(tab)
+  ditch = stored_job(tab, 1)
+  enter_longer_call(tab)
+  for elsewhere in [
+    "deleted",
+    ditch.replace(`"is_closed":false`, `"is_closed":true`),
+    ditch.replace(`"2.43"`, `"2.4"`),
+    ditch.replace(`{"work":"ditch"`, `{"work":"pipe"`),
+  ] {
+    tab.store(:unsent, "kept/1", elsewhere, is_heard: false)
+    tab.click("Add to Job 1")
+    expect tab.has_text(css(".toast[data-kind=error]"), "Job 1 has just changed")
+    expect stored_job(tab, 1) == elsewhere and shown(tab) == longer_call
+    expect not tab.is_visible("Add to Job 1")
+    tab.store(:unsent, "kept/1", ditch)
+  }
+
+  tab.store(:unsent, "kept/1", ditch.replace(`"2.34"`, `"2.3"`), is_heard: false)
+  tab.click("Add to Job 1")
+  expect shown(tab) == "Job 1: MP 2.3 to 2.45, south side, 17 and 30"
+}
+
+test "two tabs each add a call to one job, and it takes in all three" {
+  set_time_limit(120s)
+  (first, second) = (open_tab("/"), open_tab("/"))
+  keep_ditch(first)
+  enter_longer_call(first)
+  enter_call(second, "2.3", "2.35", "10", "20")
+  for tab in [first, second] { tab.click("Add to Job 1") }
+  for tab in [first, second] {
+    expect shown(tab) == "Job 1: MP 2.3 to 2.45, south side, 10 and 30"
+  }
 }
