@@ -132,7 +132,8 @@ fn swap(next: Hand, notice: Str, is_run: Bool) {
   offer_undo(Offer { before, after: @hand, notice })
 }
 
-data Offer { before: Hand, after: Hand, notice: Text }
+// After an addition, `replaced` is the form that the kept job had.
+data Offer { before: Hand, after: Hand, notice: Text, replaced: Entry? = none }
 
 var last_offer: Offer? = none
 
@@ -140,7 +141,19 @@ action offer_undo(offer: Offer) {
   restart if running
 
   @last_offer = offer
-  if await toasts.show_with_button(offer.notice, "Undo") { move_to(offer.before) }
+  if not await toasts.show_with_button(offer.notice, "Undo") { return }
+  if (offer.after.number, offer.replaced) is (some(kept_as), some(replaced)) {
+    shelf.change(kept_as, :undo_addition(replaced, offer.after.form))
+    if shelf.jobs.get(kept_as)?.form != replaced {
+      toasts.show(
+        "Job {kept_as} has just changed, so it wasn't put back.",
+        kind: :error,
+        duration: 20s,
+      )
+    }
+  }
+
+  move_to(offer.before)
 }
 
 // Undo would throw away what another tab has done to the job since, and can't change a closed one.
@@ -148,7 +161,8 @@ task withdraw_stale_undo {
   restart on @hand, @is_closed
 
   offer = @last_offer else return
-  if offer.after != @hand or (@is_closed and offer.before.number == @number) { offer_undo.stop() }
+  changes_job = offer.before.number == @number or offer.replaced is not none
+  if offer.after != @hand or (@is_closed and changes_job) { offer_undo.stop() }
 }
 
 // Returns false if the browser couldn't save the job, which stays in hand either way.
@@ -160,8 +174,10 @@ pub fn keep() -> Bool {
 // Adds the unkept job in hand to a kept one, which takes its place.
 pub fn add_to(kept_as: Int) {
   @calendar_day = today()
-  shelf.add_call(kept_as, @form, @calendar_day)
+  before = @hand
+  replaced = shelf.add_call(kept_as, before.form, @calendar_day)
   @saved_number.set(kept_as)
+  offer_undo(Offer { before, after: @hand, notice: "Added to Job {kept_as}.", replaced })
 }
 
 pub fn answer(question: Question, given: Answer) {

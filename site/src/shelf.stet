@@ -80,8 +80,9 @@ fn save(number: Int) {
 
 pub type Refusal = has_changed | not_saved
 
-// Unlike a change, an addition is saved at once or not made at all.
-pub fn add_call(number: Int, call: Entry, today: Date) {
+// Unlike a change, an addition is saved at once or not made at all. Returns the form that the job
+// had.
+pub fn add_call(number: Int, call: Entry, today: Date) -> Entry {
   // Another tab may have changed the job since the addition was offered.
   read_all()
   was = @jobs.get(number) else fail Refusal.has_changed
@@ -89,6 +90,7 @@ pub fn add_call(number: Int, call: Entry, today: Date) {
   if not Storage.set(area, key_of(number), json.encode(job)) { fail Refusal.not_saved }
   @jobs[number] = job
   _ = @unsaved.swap_remove(number)
+  was.form
 }
 
 // Returns false if that couldn't be saved, and the job is still there.

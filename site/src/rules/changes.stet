@@ -11,6 +11,7 @@ import ./securing { Secured }
 
 pub type Change =
   | fill_in(before: Entry, after: Entry)
+  | undo_addition(before: Entry, after: Entry)
   | mark_secured(Secured)
   | take_back_secured
   | mark_told(Party, Telling)
@@ -32,7 +33,7 @@ pub fn apply(edit job: Kept, change: Change, records: [Record]) {
   }
 
   // No edit erases a mark, and no mark changes the form or another mark.
-  claim change is :fill_in(_, _) or job.form == old job.form
+  claim change is :fill_in(_, _) | :undo_addition(_, _) or job.form == old job.form
   claim change is :mark_secured(_) | :take_back_secured or job.secured == old job.secured
   claim every party: Party {
     (change is :mark_told(marked, _) and marked == party)
@@ -44,6 +45,8 @@ pub fn apply(edit job: Kept, change: Change, records: [Record]) {
   claim if not old job.is_closed {
     match change {
       :fill_in(before, after) => old job.form != before or job.form == after
+      :undo_addition(before, after) => job.form
+        == if old job.form == after { before } else { old job.form }
       :mark_secured(mark) => job.secured == mark
       :take_back_secured => job.secured is none
       :mark_told(party, mark) => job.last_mark(party)?.words == mark.words
@@ -54,6 +57,8 @@ pub fn apply(edit job: Kept, change: Change, records: [Record]) {
   if job.is_closed and change != :reopen { return }
   match change {
     :fill_in(before, after) => job.form = merged(job.form, before, after)
+    // Merging would let an old answer replace a danger that another tab has reported since.
+    :undo_addition(before, after) => if job.form == after { job.form = before }
     :mark_secured(mark) => job.secured = mark
     :take_back_secured => job.secured = none
     :mark_told(party, mark) => if job.last_mark(party)?.words != mark.words {

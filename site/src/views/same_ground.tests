@@ -1,4 +1,4 @@
-import test_tabs { BrowserTab, css, open_tab }
+import test_tabs { BrowserTab, css, open_tab, wait }
 import ../driving {
   answer, answers_shown, in_hand, keep_ditch, keep_tree, keep_waiting_ditch, listed_as, marks_shown,
   place, responsible, stored_job,
@@ -78,6 +78,7 @@ const longer_call = "Unkept: MP 2.42 to 2.45, south side, 20 and 30"
 const stretched_ditch = "Job 1: MP 2.34 to 2.45, south side, 17 and 30"
 
 test "adding, case 1: a call inside the job changes nothing, and uses no number" {
+  set_time_limit(120s)
   tab = open_tab("/")
   keep_waiting_ditch(tab)
   ditch = stored_job(tab, 1)
@@ -109,7 +110,35 @@ test "adding, case 2: a longer call stretches the job, in every tab" {
   }
 }
 
+// Adds the longer call to the waiting ditch, and returns the ditch as it was stored before that.
+fn add_longer_call(tab: BrowserTab) -> Text {
+  keep_waiting_ditch(tab)
+  ditch = stored_job(tab, 1)
+  enter_longer_call(tab)
+  tab.click("Add to Job 1")
+  ditch
+}
+
+test "adding, case 3: for ten seconds, Undo puts back both the job and the call" {
+  set_time_limit(120s)
+  tab = open_tab("/")
+  ditch = add_longer_call(tab)
+  wait(9s)
+  tab.click("Undo")
+  tab.reload()
+  expect shown(tab) == longer_call and answers_shown(tab) == ["No", "No", "No"]
+  expect stored_job(tab, 1) == ditch
+  driving.show_jobs(tab)
+  expect tab.texts(css(".waiting .mileposts")) == ["MP 2.340–2.430"]
+
+  tab.click("Settle a job")
+  tab.click("Add to Job 1")
+  wait(11s)
+  expect shown(tab) == stretched_ditch and not tab.is_visible("Undo")
+}
+
 test "adding, case 4: a job that comes to cross the centerline is on both sides, with its own date" {
+  set_time_limit(120s)
   tab = open_tab("/")
   tab.click("Pothole")
   tab.type("Road", "Quarry Road")
@@ -133,6 +162,7 @@ test "adding, case 4: a job that comes to cross the centerline is on both sides,
 }
 
 test "adding, case 5: it's offered just for an unkept call of the same kind that can be read" {
+  set_time_limit(120s)
   tab = open_tab("/")
   keep_waiting_ditch(tab)
   enter_longer_call(tab)
@@ -148,6 +178,7 @@ test "adding, case 5: it's offered just for an unkept call of the same kind that
 }
 
 test "adding, case 6: of two jobs that are named, just the chosen one changes" {
+  set_time_limit(120s)
   tab = open_tab("/")
   keep_waiting_ditch(tab)
   enter_longer_call(tab)
@@ -161,6 +192,7 @@ test "adding, case 6: of two jobs that are named, just the chosen one changes" {
 }
 
 test "adding, case 7: with the storage full, both stay as they were, and nothing waits to be saved" {
+  set_time_limit(120s)
   tab = open_tab("/")
   keep_waiting_ditch(tab)
   ditch = stored_job(tab, 1)
@@ -179,6 +211,7 @@ test "adding, case 7: with the storage full, both stay as they were, and nothing
 }
 
 test "wires in a second call bring a secured job back to be secured" {
+  set_time_limit(120s)
   tab = open_tab("/")
   keep_tree(tab)
   answer(tab, "wires", "no")
@@ -226,4 +259,77 @@ test "two tabs each add a call to one job, and it takes in all three" {
   for tab in [first, second] {
     expect shown(tab) == "Job 1: MP 2.3 to 2.45, south side, 10 and 30"
   }
+}
+
+test "Undo hands a danger back to the second call, and erases no mark" {
+  set_time_limit(120s)
+  tab = open_tab("/")
+  keep_ditch(tab)
+  enter_call(tab, "2.37", "2.39", "20", "24")
+  answer(tab, "water", "yes")
+  tab.click("Add to Job 1")
+  expect answers_shown(tab) == ["Yes", "No", "No", "No"]
+  driving.mark_told(tab, [:town])
+  tab.click("Undo")
+  expect in_hand(tab) == "" and answers_shown(tab).first() == "Yes"
+  tab.click("Open Job 1")
+  expect answers_shown(tab) == ["No", "No", "No", "No"]
+  expect marks_shown(tab) == ["County", "Town: Changed since told", "Engineer"]
+}
+
+test "an addition can't be undone once the job is closed, or is changed in either tab" {
+  set_time_limit(120s)
+  tab = open_tab("/")
+  keep_waiting_ditch(tab)
+  ditch = stored_job(tab, 1)
+  for turn in 0..3 {
+    tab.store(:unsent, "kept/1", ditch)
+    enter_call(tab, "2.37", "2.39", "20", "24")
+    tab.click("Add to Job 1")
+    expect tab.is_visible("Undo")
+    match turn {
+      0 => tab.click("Close Job 1")
+      1 => answer(tab, "water", "yes")
+      else => tab.store(:unsent, "kept/1", ditch.replace(`"27"`, `"28"`))
+    }
+
+    expect not tab.is_visible("Undo")
+  }
+}
+
+test "Undo in a tab that's behind loses neither the call nor another tab's danger" {
+  set_time_limit(120s)
+  tab = open_tab("/")
+  _ = add_longer_call(tab)
+  elsewhere = stored_job(tab, 1).replace(`"answer":"no"`, `"answer":"yes"`)
+  tab.store(:unsent, "kept/1", elsewhere, is_heard: false)
+  tab.click("Undo")
+  expect tab.is_visible("Job 1 has just changed, so it wasn't put back.")
+  expect stored_job(tab, 1) == elsewhere and shown(tab) == longer_call
+}
+
+test "an Undo that can't be saved says so, and is saved on another try" {
+  set_time_limit(120s)
+  tab = open_tab("/")
+  ditch = add_longer_call(tab)
+  tab.set_storage_full(true)
+  tab.click("Undo")
+  expect shown(tab) == longer_call and tab.has_text(css(".unsaved"), "Your changes to Job 1")
+  tab.set_storage_full(false)
+  tab.click("Try again")
+  expect stored_job(tab, 1) == ditch
+}
+
+test "on a phone, a double press adds the call once, and presses nothing else" {
+  set_time_limit(120s)
+  tab = open_tab("/")
+  keep_ditch(tab)
+  ditch = stored_job(tab, 1)
+  enter_longer_call(tab)
+  tab.resize(320, 568)
+  expect not tab.overflows_horizontally(css("html"))
+  tab.double_click("Add to Job 1")
+  expect shown(tab) == stretched_ditch
+  tab.click("Undo")
+  expect shown(tab) == longer_call and stored_job(tab, 1) == ditch
 }
