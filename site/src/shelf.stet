@@ -83,6 +83,14 @@ pub type Refusal = has_changed | not_saved
 // Unlike a change, an addition is saved at once or not made at all. Returns the form that the job
 // had.
 pub fn add_call(number: Int, call: Entry, today: Date) -> Entry {
+  claim before Storage.set(_, key, text) { key == key_of(number) and text is not none }
+  claim before Storage.set(_, _, text) {
+    any additions.added(_, _, _) returned some(grown) { text == json.encode(grown) }
+  }
+
+  claim keep never called
+  claim succeeds == (Storage.set returned true)
+
   // Another tab may have changed the job since the addition was offered.
   read_all()
   was = @jobs.get(number) else fail Refusal.has_changed

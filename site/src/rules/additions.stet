@@ -1,38 +1,173 @@
 // Adding a second call to the kept job that it belongs to.
 import time { Date }
-import ./damage { Answer, Question }
+import ./damage { Answer, Hazard, Question }
 import ./entry { Entry }
+import ./ground { Area, Foot }
 import ./kept { Kept }
-import ./replies
-import ./twins
+import ./replies { Reply, has_one_for_each_question }
 
 pub fn can_add(job: Kept, call: Entry, today: Date) -> Bool {
+  claim result
+    == (not job.is_closed
+      and job.form.read(today) is :ready(first)
+      and call.read(today) is :ready(second)
+      and (first.road, first.work) == (second.road, second.work)
+      and any foot: Foot { first.area.has(foot) and second.area.has(foot) })
+
+  (:ready(first), :ready(second)) = (job.form.read(today), call.read(today)) else return false
   not job.is_closed
-    and job.form.work == call.work
-    and job.form.read(today) is :ready(_)
-    and call.read(today) is :ready(_)
-    and twins.share_ground(job.form, call)
+    and first.road == second.road
+    and first.work == second.work
+    and first.area.overlaps(second.area)
 }
 
 // Returns the job with the call added, or none if it can't be.
 pub fn added(job: Kept, call: Entry, today: Date) -> Kept? {
+  claim (result is not none) == can_add(job, call, today)
+
+  // It keeps its number, its marks and its date.
+  claim if result is some(grown) {
+    identical(grown, Kept { ..job, form: grown.form })
+      and (grown.form.road, grown.form.work, grown.form.date)
+        == (job.form.road, job.form.work, job.form.date)
+  }
+
+  // It covers every foot of both calls, and lies inside any other area that does.
+  claim if result is some(grown) {
+    job.form.area() is some(first)
+      and call.area() is some(second)
+      and grown.form.area() is some(whole)
+      and every foot: Foot {
+        if first.has(foot) or second.has(foot) { whole.has(foot) }
+      }
+      and every other: Area {
+        if other.contains(first) and other.contains(second) { other.contains(whole) }
+      }
+  }
+
+  // No answer is made up, and none is lost that matters.
+  claim if result is some(grown) {
+    every reply in grown.form.replies { job.form.replies.has(reply) or call.replies.has(reply) }
+  }
+
+  claim if result is some(grown)
+      and has_one_for_each_question(job.form.replies)
+      and has_one_for_each_question(call.replies) {
+    keeps_answers(grown.form, job.form.replies, call.replies)
+  }
+
   if not can_add(job, call, today) { return none }
-  Kept { ..job, form: with_answers_of(call, try job.form.stretched_over(call)) }
+  stretched = try job.form.stretched_over(call)
+  form = with_answers_of(call, stretched)
+  prove job.form.area() is some(first)
+    and call.area() is some(second)
+    and stretched.area() == first.stretched_over(second)
+  prove form.area() == stretched.area()
+  Kept { ..job, form }
+}
+
+// From the foreman's "yes" on either call to the advice for the job that they become.
+pub proof fn no_danger_is_dropped(
+  job: Kept,
+  call: Entry,
+  reply: Reply,
+  hazard: Hazard,
+  today: Date,
+) {
+  require has_one_for_each_question(job.form.replies) and has_one_for_each_question(call.replies)
+  require job.form.replies.has(reply) or call.replies.has(reply)
+  require reply.question == :hazard(hazard)
+  claim if added(job, call, today) is some(grown) {
+    (reply.answer != :yes or grown.form.advice(today).names(hazard))
+      and (reply.answer != :unsure or grown.form.advice(today) is not :no_danger)
+  }
+
+  grown = added(job, call, today) else return
+  if grown.form.replies.first_where(now => now.question == reply.question) is some(report) {
+    entry.no_report_is_ignored(grown.form, report, hazard, today)
+  }
+}
+
+spec fn is_warning(reply: Reply) -> Bool { reply.question is :hazard(_) and reply.answer != :no }
+
+// Either call's danger or doubt is still there, unless a doubt has become a yes. Any other answer
+// of the kept job's stays while it holds, unless the second call warns of that very hazard.
+spec fn keeps_answers(form: Entry, own: [Reply], heard: [Reply]) -> Bool {
+  has_one_for_each_question(form.replies)
+    and every reply: Reply {
+      if (own.has(reply) or heard.has(reply)) and is_warning(reply) {
+        any now in form.replies {
+          now.question == reply.question and (now.answer == reply.answer or now.answer == :yes)
+        }
+      }
+    }
+    and every reply in own {
+      if reply.holds_for(form.road, form.work, form.area()) {
+        form.replies.has(reply)
+          or any other in heard { other.question == reply.question and is_warning(other) }
+      }
+    }
 }
 
 // The unkept job is about to go, and a danger that it reported mustn't go with it.
 fn with_answers_of(call: Entry, stretched: Entry) -> Entry {
+  claim result == Entry { ..stretched, replies: result.replies }
+  claim every reply in result.replies { stretched.replies.has(reply) or call.replies.has(reply) }
+  claim if has_one_for_each_question(stretched.replies)
+      and has_one_for_each_question(call.replies) {
+    keeps_answers(result, stretched.replies, call.replies)
+  }
+
   own = stretched.answers()
   heard = Entry { ..stretched, replies: call.replies }.answers()
-  var form = stretched
-  for reply in call.replies {
-    if heard.get(reply.question) == reply.answer
-        and replaces(reply.question, reply.answer, own.get(reply.question)) {
-      replies.note(edit form.replies, reply)
+  spec is_tidy =
+    has_one_for_each_question(stretched.replies) and has_one_for_each_question(call.replies)
+  spec (road, work, area) = (stretched.road, stretched.work, stretched.area())
+  prove every reply in stretched.replies {
+    if is_tidy and reply.holds_for(road, work, area) { own.get(reply.question) == reply.answer }
+  } by {
+    if is_tidy {
+      replies.only_reply_counts(stretched.replies, reply, road, work, area)
     }
   }
 
-  form
+  prove every reply in call.replies {
+    if is_tidy and is_warning(reply) { heard.get(reply.question) == reply.answer }
+  } by {
+    if is_tidy {
+      replies.only_reply_counts(call.replies, reply, road, work, area)
+    }
+  }
+
+  var answered = copy stretched.replies
+  for at, reply in call.replies {
+    invariant if is_tidy { has_one_for_each_question(answered) }
+    invariant every now in answered { stretched.replies.has(now) or call.replies.has(now) }
+    invariant every earlier in call.replies[..at] {
+      if is_tidy
+          and is_warning(earlier)
+          and replaces(earlier.question, earlier.answer, own.get(earlier.question)) {
+        answered.has(earlier)
+      }
+    }
+
+    invariant every first in stretched.replies {
+      answered.has(first)
+        or any other in call.replies {
+          other.question == first.question
+            and answered.has(other)
+            and replaces(other.question, other.answer, own.get(other.question))
+        }
+        or not is_tidy
+    }
+
+    if heard.get(reply.question) == reply.answer
+        and replaces(reply.question, reply.answer, own.get(reply.question)) {
+      replies.note(edit answered, reply)
+    }
+  }
+
+  Entry { ..stretched, replies: answered }
 }
 
 // Whether the second call's answer takes the place of the kept job's. Both hold for the new ground.

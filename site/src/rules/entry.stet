@@ -52,6 +52,7 @@ pub fn Entry.read(self, today: Date) -> Reading {
   }
 
   // All the rest of it is the form's too.
+  claim if result is :ready(damage) { @area() == damage.area }
   claim if result is :ready(damage) {
     damage.road == @road and damage.work == @work and @date == damage.date
   }
@@ -267,6 +268,11 @@ fn read_offset(text: Str, field: Field) -> Int {
 pub fn Entry.placed_at(self, area: Area) -> Entry {
   claim (result.road, result.work, result.date, result.replies) == (@road, @work, @date, @replies)
 
+  // The distances read back exactly, though the mileposts may not.
+  claim if -max_offset <= area.across.from and area.across.to <= max_offset {
+    result.across() succeeds and result.across() == area.across
+  }
+
   across = area.across
   (first, second) = match area.side() {
     :left => (-across.to, -across.from)
@@ -287,21 +293,51 @@ pub fn Entry.placed_at(self, area: Area) -> Entry {
 // Widens the damage to take in another's that shares a foot with it, or is none if either can't be
 // read. The mileposts are taken as they were typed.
 pub fn Entry.stretched_over(self, other: Entry) -> Entry? {
+  claim if result is some(form) {
+    (form.road, form.work, form.date, form.replies) == (@road, @work, @date, @replies)
+  }
+
+  claim if @road == other.road
+      and @area() is some(one)
+      and other.area() is some(two)
+      and one.overlaps(two) {
+    result is some(form) and form.area() == one.stretched_over(two)
+  }
+
   (ours, theirs) = (try @area(), try other.area())
   if ours.contains(theirs) { return self }
   (our_low, our_high) = @typed_ends() catch _ { return none }
   (their_low, their_high) = other.typed_ends() catch _ { return none }
-  Entry {
-    ..@placed_at(ours.stretched_over(theirs)),
-    from: if their_low.feet < our_low.feet { their_low.text } else { our_low.text },
-    to: if their_high.feet > our_high.feet { their_high.text } else { our_high.text },
+  low = if their_low.feet < our_low.feet { their_low } else { our_low }
+  high = if their_high.feet > our_high.feet { their_high } else { our_high }
+  whole = ours.stretched_over(theirs)
+  prove if @road == other.road and ours.overlaps(theirs) {
+    whole.along == span_between(low.feet, high.feet, @road.feet())
   }
+
+  prove -max_offset <= whole.across.from and whole.across.to <= max_offset
+  placed = @placed_at(whole)
+  form = Entry { ..placed, from: low.text, to: high.text }
+  prove form.across() returns across and across == whole.across
+  prove if @road == other.road {
+    form.along() returns along and along == span_between(low.feet, high.feet, @road.feet())
+  }
+
+  form
 }
 
 data End { text: Text, feet: Int }
 
 // The lower comes first.
 fn Entry.typed_ends(self) -> (End, End) {
+  claim succeeds == (@along() succeeds)
+  claim if succeeds {
+    typed.milepost_feet(result.0.text, @road) == result.0.feet
+      and typed.milepost_feet(result.1.text, @road) == result.1.feet
+      and result.0.feet <= result.1.feet
+      and @along() == span_between(result.0.feet, result.1.feet, @road.feet())
+  }
+
   from = End { text: @from, feet: read_milepost(@from, :from, @road) }
   if @to.is_blank() { return (from, from) }
   to = End { text: @to, feet: read_milepost(@to, :to, @road) }

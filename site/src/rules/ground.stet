@@ -81,6 +81,11 @@ pub fn Area.contains(self, other: Area) -> Bool {
 }
 
 pub fn Area.stretched_over(self, other: Area) -> Area {
+  claim result.contains(self) and result.contains(other)
+  claim every outer: Area {
+    if outer.contains(self) and outer.contains(other) { outer.contains(result) }
+  }
+
   Area { along: @along.stretched_over(other.along), across: @across.stretched_over(other.across) }
 }
 

@@ -68,6 +68,11 @@ pub fn still_holding(
     result.get(question) == answer_for(replies, question, road, work, area)
   }
 
+  // Each answer is one that was given.
+  claim every question, answer in result {
+    any reply in replies { (reply.question, reply.answer) == (question, answer) }
+  }
+
   // No yes is made up, and a driveway's never strays to another site, where it could hand a
   // neighbor the job.
   claim every question, answer in result {

@@ -21,7 +21,7 @@ pub fn among(jobs: [Kept], form: Entry, number: Int?) -> List<Kept> {
     .sorted_by(job => job.number)
 }
 
-pub fn share_ground(one: Entry, other: Entry) -> Bool {
+fn share_ground(one: Entry, other: Entry) -> Bool {
   one.road == other.road
     and one.area() is some(first)
     and other.area() is some(second)
