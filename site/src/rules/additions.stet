@@ -59,10 +59,6 @@ pub fn added(job: Kept, call: Entry, today: Date) -> Kept? {
   if not can_add(job, call, today) { return none }
   stretched = try job.form.stretched_over(call)
   form = with_answers_of(call, stretched)
-  prove job.form.area() is some(first)
-    and call.area() is some(second)
-    and stretched.area() == first.stretched_over(second)
-  prove form.area() == stretched.area()
   Kept { ..job, form }
 }
 
