@@ -255,6 +255,21 @@ test "200 jobs fit a phone, and the pages of a group hold all its jobs in order"
   for part in ["html", ".job-bar"] { expect not tab.overflows_horizontally(css(part)) }
 }
 
+test "among 200 jobs, a call as big as the whole road changes just the one that it's added to" {
+  set_time_limit(120s)
+  tab = after_a_storm(200)
+  driving.place(tab, "0", "3.6")
+  tab.click("both sides")
+  for side in ["north", "south"] { tab.type("Feet {side} of center", "100") }
+  tab.click("Add to Job 198")
+  expect in_hand(tab) == "Job 198" and tab.value("To milepost") == "3.6"
+  for number in 1..=200 {
+    expect (driving.stored_job(tab, number) == json.encode(storm_job(number))) == (number != 198)
+  }
+
+  expect tab.stored(:unsent, "kept/201") is none
+}
+
 test "clicking and typing at random in a kept job, with a second tab open, breaks nothing" {
   set_time_limit(120s)
   tab = after_a_storm(4)
