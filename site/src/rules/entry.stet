@@ -290,8 +290,8 @@ pub fn Entry.placed_at(self, area: Area) -> Entry {
   }
 }
 
-// Widens the damage to take in another's that shares a foot with it, or is none if either can't be
-// read. The mileposts are taken as they were typed.
+// Widens the damage to take in another's that shares a foot with it, with the mileposts as they
+// were typed. Returns none if either place can't be read.
 pub fn Entry.stretched_over(self, other: Entry) -> Entry? {
   claim if result is some(form) {
     (form.road, form.work, form.date, form.replies) == (@road, @work, @date, @replies)
