@@ -1,4 +1,4 @@
-import test_tabs { css, open_tab, wait }
+import test_tabs { BrowserTab, css, open_tab, wait }
 import ../driving { answer, keep_ditch, letter_to, mark_told, marks_shown }
 
 with test_tabs
@@ -87,4 +87,48 @@ test "a double press doesn't mark the stand-down that moves into the first one's
   tab.resize(1280, 900)
   tab.double_click("Mark told: Town of Alder")
   expect marks_shown(tab) == ["County", "Engineer: {to_stand_down}"]
+}
+
+fn doubt_wires_once_told(tab: BrowserTab) {
+  driving.keep_tree(tab)
+  tab.click("Mark secured")
+  mark_told(tab, [:electric, :town])
+  expect driving.listed_as(tab).0 == "Waiting"
+  answer(tab, "wires", "unsure")
+}
+
+test "a co-op that was called out is asked to check wires that are now Not sure" {
+  tab = open_tab("/")
+  doubt_wires_once_told(tab)
+  expect marks_shown(tab) == ["Electric: {changed}", "Town: {changed}"]
+  expect letter_to(tab, :electric)
+    == [
+      "Danger to traffic isn't ruled out yet, so the site must be secured first.",
+      "Pine Fork line desk: on Mar 1, 2027, a county crew found a fallen tree on Mill Creek Road",
+      "at MP 3.000–3.005, 18–26 ft south of center.",
+      "Wires aren't ruled out. Please come and check, and call 555-0100 with what you find.",
+      "Our job number is 1.",
+    ].join(" ")
+  expect driving.listed_as(tab) == ("Someone to tell", "Electric, Town")
+  mark_told(tab, [:electric, :town])
+  tab.reload()
+  expect marks_shown(tab) == ["Electric: {told}", "Town: {told}"]
+  expect driving.listed_as(tab).0 == "Waiting"
+}
+
+test "it's stood down by a No, and isn't asked to check after that, or if it was never told" {
+  tab = open_tab("/")
+  doubt_wires_once_told(tab)
+  mark_told(tab, [:electric, :town])
+  answer(tab, "wires", "no")
+  expect marks_shown(tab) == ["Town: {changed}", "Electric: {to_stand_down}"]
+  mark_told(tab, [:electric])
+  answer(tab, "wires", "unsure")
+  expect marks_shown(tab) == ["Town: {told}"]
+
+  tab.click("New job")
+  driving.enter_tree_in_wires(tab)
+  answer(tab, "wires", "unsure")
+  tab.click("Keep this job")
+  expect driving.in_hand(tab) == "Job 2" and marks_shown(tab) == ["Town"]
 }
