@@ -1,7 +1,7 @@
 // A job's messages, and whether each has been told.
 import time { Date }
 import ../words/letters
-import ./damage { Damage }
+import ./damage { Answer, Damage }
 import ./ground { Span }
 import ./kept { Kept, Telling }
 import ./notices { Notice }
@@ -49,6 +49,15 @@ pub fn of_kept(job: Kept, found: Damage, shares: [Portion]) -> List<Message> {
   claim every party: Party {
     (any message in result { message.party == party and not message.is_told() })
       == not is_up_to_date(party, job, found, shares)
+  }
+
+  // The co-op is never sent away from wires that may be there. They're asked about for any tree,
+  // and for other damage while an answer about them holds.
+  claim every message in result {
+    if message.party == :electric and message.is_stand_down {
+      found.answers.get(:hazard(:wires)) == Answer.no
+        or (found.work != :tree and not found.answers.has(:hazard(:wires)))
+    }
   }
 
   due = notices.for_damage(found, shares)
