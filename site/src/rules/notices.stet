@@ -6,12 +6,14 @@ import ./portions { Portion }
 import ./records { Record }
 import ./ruling { Ruling }
 
-// The lists hold positions in the list of portions. A call-out asks for the wires to be made safe.
+// The lists hold positions in the list of portions. A call-out asks for the wires to be made safe,
+// and a wire check asks whether there are any.
 pub data Notice {
   key party: Party,
   assigned: List<Int>,
   disputed: List<Int>,
   is_call_out: Bool = false,
+  is_wire_check: Bool = false,
 }
 
 pub fn for_damage(damage: Damage, shares: [Portion]) -> List<Notice> {

@@ -8,6 +8,7 @@ import ./notices { Notice }
 import ./parties { Party }
 import ./portions { Portion }
 import ./roads { Road }
+import ./safety
 
 // `about` has positions in the list of portions, and `last` is what the party was last told.
 pub data Message {
@@ -33,7 +34,7 @@ pub fn Message.told_on(self, day: Date) -> Telling {
 pub spec fn is_up_to_date(party: Party, job: Kept, found: Damage, shares: [Portion]) -> Bool {
   opaque
 
-  due = notices.for_damage(found, shares)
+  due = notices_due(job, found, shares)
   if job.last_mark(party) is some(mark) and not mark.is_stand_down {
     return any notice in due {
       notice.party == party
@@ -60,8 +61,27 @@ pub fn of_kept(job: Kept, found: Damage, shares: [Portion]) -> List<Message> {
     }
   }
 
-  due = notices.for_damage(found, shares)
+  due = notices_due(job, found, shares)
   marked(job, found, shares, due) + stand_downs(job, found, due)
+}
+
+// A co-op that would be stood down while the wires are in doubt is asked to check them, first.
+fn notices_due(job: Kept, found: Damage, shares: [Portion]) -> List<Notice> {
+  spec usual = notices.for_damage(found, shares)
+  claim if safety.doubts_wires(found)
+      and job.last_mark(:electric) is some(mark)
+      and not mark.is_stand_down
+      and every notice in usual { notice.party != :electric } {
+    result.first()?.party == Party.electric and result[0].is_wire_check and result[1..] == usual
+  } else {
+    result == usual
+  }
+
+  due = notices.for_damage(found, shares)
+  would_stand_down =
+    job.last_told(:electric) is not none and due.all(notice => notice.party != :electric)
+  if not (would_stand_down and safety.doubts_wires(found)) { return due }
+  [Notice { party: :electric, assigned: [], disputed: [], is_wire_check: true }] + due
 }
 
 fn marked(job: Kept, found: Damage, shares: [Portion], due: [Notice]) -> List<Message> {

@@ -132,3 +132,17 @@ test "it's stood down by a No, and isn't asked to check after that, or if it was
   tab.click("Keep this job")
   expect driving.in_hand(tab) == "Job 2" and marks_shown(tab) == ["Town"]
 }
+
+test "a No that has lapsed is a doubt too, but only while wires are asked about" {
+  tab = open_tab("/")
+  doubt_wires_once_told(tab)
+  tab.click("Pothole")
+  expect letter_to(tab, :electric).contains("Please come and check")
+  tab.click("Fallen tree")
+  answer(tab, "wires", "no")
+  tab.type("To milepost", "3.01")
+  expect letter_to(tab, :electric)
+    .contains("MP 3.000–3.010, 18–26 ft south of center. Wires aren't")
+  tab.click("Pothole")
+  expect marks_shown(tab).last() == "Electric: {to_stand_down}"
+}

@@ -47,6 +47,15 @@ pub fn hazards_to_check(damage: Damage) -> List<Hazard> {
   Hazard.all.filter(hazard => usual.has(hazard) or damage.answers.has(:hazard(hazard)))
 }
 
+// Whether the question about wires is asked, and shows "Not sure".
+pub fn doubts_wires(damage: Damage) -> Bool {
+  claim result
+    == (damage.answer(:hazard(:wires)) == :unsure
+      and (damage.work == :tree or damage.answers.has(:hazard(:wires))))
+
+  damage.answer(:hazard(:wires)) == :unsure and hazards_to_check(damage).has(:wires)
+}
+
 pub fn advise(damage: Damage) -> Advice {
   // It takes just one foot on a lane or a shoulder.
   claim (result is :secure(true, _)) == any foot: Foot {
