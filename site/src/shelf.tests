@@ -1,5 +1,5 @@
-import test_tabs { css, open_tab }
-import ./driving { answer, in_hand, keep_ditch, keep_tree, stored_job }
+import test_tabs { BrowserTab, css, open_tab }
+import ./driving { answer, answers_shown, in_hand, keep_ditch, keep_tree, open_job, stored_job }
 
 with test_tabs
 
@@ -62,4 +62,27 @@ test "Undo is withdrawn once another tab has changed the job" {
   expect tab.is_visible("Undo")
   tab.store(:unsent, "kept/1", stored_job(tab, 1).replace(`"27"`, `"30"`))
   expect tab.value("Out to (feet)") == "30" and not tab.is_visible("Undo")
+}
+
+fn has_notice(tab: BrowserTab) -> Bool { tab.count(css(".unsaved")) > 0 }
+
+test "an older No that's waiting gives way to another tab's Yes, and the other Nos are saved" {
+  (first, second) = (open_tab("/"), open_tab("/"))
+  first.click("Keep this job")
+  first.set_storage_full(true)
+  driving.rule_out_hazards(first)
+  answer(first, "driveway", "no")
+  first.set_storage_full(false)
+  open_job(second, 1)
+  answer(second, "water", "yes")
+  expect answers_shown(first) == ["Yes", "No", "No", "No"]
+  expect driving.safety_headline(first) == "secure the site first" and has_notice(first)
+  first.click("Try again")
+  for _ in 0..2 {
+    for tab in [first, second] {
+      expect answers_shown(tab) == ["Yes", "No", "No", "No"] and not has_notice(tab)
+      expect tab.texts(css(".to-secure")) == ["1 to secure"]
+      tab.reload()
+    }
+  }
 }
