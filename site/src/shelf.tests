@@ -1,4 +1,5 @@
-import test_tabs { BrowserTab, css, open_tab }
+import random
+import test_tabs { BrowserTab, css, open_tab, wait }
 import ./driving { answer, answers_shown, in_hand, keep_ditch, keep_tree, open_job, stored_job }
 
 with test_tabs
@@ -83,6 +84,68 @@ test "an older No that's waiting gives way to another tab's Yes, and the other N
       expect answers_shown(tab) == ["Yes", "No", "No", "No"] and not has_notice(tab)
       expect tab.texts(css(".to-secure")) == ["1 to secure"]
       tab.reload()
+    }
+  }
+}
+
+// A milepost's spellings are all one place, so that no answer lapses.
+const choices: List<(Text, List<Text>)> = [
+  ("water", ["Yes", "No", "Not sure"]),
+  ("cutting under", ["Yes", "No", "Not sure"]),
+  ("To milepost", ["2.43", "2.430", "2,43"]),
+]
+
+data Given { tab: Int, about: Text, value: Text, is_saved: Bool }
+
+fn give(tab: BrowserTab, about: Str, value: Str) {
+  if about == "To milepost" { return tab.type(about, value) }
+  answer(tab, about, if value == "Not sure" { "unsure" } else { value.lower_ascii() })
+}
+
+fn shown_for(tab: BrowserTab, about: Str) -> Text {
+  if about == "To milepost" { return tab.value(about) }
+  tab.texts(css(".question[aria-label*='{about}'] label:has(:checked)")).join("")
+}
+
+test "whichever tab saves when, each shows the last value given that it can know of" {
+  set_time_limit(120s)
+  var dice = random.new(each(1, 2, 3))
+  tabs = [open_tab("/"), open_tab("/"), open_tab("/")]
+  keep_ditch(tabs[0])
+  for tab in tabs[1..] { open_job(tab, 1) }
+  var history = choices.map(((about, _)) => Given {
+    tab: 0,
+    about,
+    value: shown_for(tabs[0], about),
+    is_saved: true,
+  })
+
+  for _ in 0..40 {
+    wait(10ms)
+    (active, has_room) = (dice.below(tabs.size), dice.below(2) == 0)
+    tabs[active].set_storage_full(not has_room)
+    if has_notice(tabs[active]) and dice.below(2) == 0 {
+      tabs[active].click("Try again")
+    } else {
+      (about, values) = choices[dice.below(choices.size)]
+      value = values[dice.below(values.size)]
+      give(tabs[active], about, value)
+      history.push(Given { tab: active, about, value, is_saved: false })
+    }
+
+    // Once a tab shows no notice, all the others have to know what it was given.
+    expect not (has_room and has_notice(tabs[active]))
+    if not has_notice(tabs[active]) {
+      for edit given in history {
+        if given.tab == active { given.is_saved = true }
+      }
+    }
+
+    for at, tab in tabs {
+      known = history.filter(given => given.is_saved or given.tab == at)
+      for (about, _) in choices {
+        expect shown_for(tab, about) == known.last_where(given => given.about == about)?.value
+      }
     }
   }
 }
