@@ -1,5 +1,7 @@
 // Steps that the page tests share. Their clock starts on March 1, 2027.
+import json
 import test_tabs { BrowserTab, css }
+import ./rules/kept { Kept }
 import ./rules/parties { Party }
 
 pub fn place(tab: BrowserTab, from: Str, to: Str) {
@@ -67,6 +69,11 @@ pub fn in_hand(tab: BrowserTab) -> Text { tab.texts(css(".job-bar h2")).join("")
 
 pub fn stored_job(tab: BrowserTab, number: Int) -> Text {
   tab.stored(:unsent, "kept/{number}") else panic("that job isn't stored")
+}
+
+// The stored job, but for the order of its changes, which even an Undo adds to.
+pub fn stored_without_turns(tab: BrowserTab, number: Int) -> Text {
+  json.encode(Kept { ..json.decode<Kept>(stored_job(tab, number)), turns: Map() })
 }
 
 // Each party's name in the order of their messages, with its mark if it has one.

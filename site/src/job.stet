@@ -5,6 +5,7 @@ import time { Date }
 import widgets/toasts
 import ./county/book
 import ./county/examples { Example }
+import ./rules/changes { Change }
 import ./rules/damage { Answer, Damage, Question }
 import ./rules/entry { Entry, Problem }
 import ./rules/follow_ups
@@ -79,11 +80,11 @@ data Hand { number: Int?, form: Entry }
 
 live hand = Hand { number: @number, form: @form }
 
-// Changes the job in hand.
-fn save(take changed: Entry) {
+// Changes the job in hand: by `change` if it's kept, and otherwise to `changed`.
+fn save(take changed: Entry, change: Change) {
   // Midnight may have passed since the last look, and today's date mustn't be refused.
   @calendar_day = today()
-  if @number is some(kept_as) { shelf.change(kept_as, :fill_in(@form, changed)) }
+  if @number is some(kept_as) { shelf.change(kept_as, change) }
 
   // A kept job may have just turned out to be deleted.
   if @number is none { @saved.set(changed) }
@@ -93,7 +94,7 @@ fn save(take changed: Entry) {
 fn move_to(next: Hand) {
   is_same_job = next.number == @number
   @saved_number.set(next.number)
-  if is_same_job { return save(next.form) }
+  if is_same_job { return save(next.form, :fill_in(@form, next.form)) }
   @calendar_day = today()
   @saved.set(next.form)
 }
@@ -101,7 +102,7 @@ fn move_to(next: Hand) {
 pub fn fill_in(take changed: Entry) {
   // Undo is withdrawn, since it would now throw this change away too.
   offer_undo.stop()
-  save(changed)
+  save(changed, :fill_in(@form, changed))
 }
 
 // Replaces several fields at once, with a chance to get them back.
@@ -180,9 +181,16 @@ pub fn add_to(kept_as: Int) {
   offer_undo(Offer { before, after: @hand, notice: "Added to Job {kept_as}.", replaced })
 }
 
+// An answer that's pressed again keeps its ground. It's still saved, since it's now later than any
+// other that's waiting in another tab.
 pub fn answer(question: Question, given: Answer) {
-  if @answers.get(question) == given { return }
   var answered = @form
-  answered.answer(question, given)
-  fill_in(answered)
+  if @answers.get(question) != given {
+    answered.answer(question, given)
+    offer_undo.stop()
+  }
+
+  reply = answered.replies.last_where(reply => (reply.question, reply.answer) == (question, given))
+    else panic("it was just answered")
+  save(answered, :answer(reply))
 }

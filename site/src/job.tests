@@ -90,9 +90,9 @@ test "a slide or a drag changes a kept job, the other shortcuts leave it, and Un
     use(tab, shortcut, 1)
     is_same_job = shortcut is :slider | :map
     expect driving.in_hand(tab) == if is_same_job { "Job 1" } else { "" }
-    expect (driving.stored_job(tab, 1) != own) == is_same_job
+    expect (driving.stored_without_turns(tab, 1) != own) == is_same_job
     tab.click("Undo")
-    expect driving.in_hand(tab) == "Job 1" and driving.stored_job(tab, 1) == own
+    expect driving.in_hand(tab) == "Job 1" and driving.stored_without_turns(tab, 1) == own
   }
 }
 

@@ -6,6 +6,7 @@ import storage
 import time { Date }
 import ./county/book
 import ./rules/additions
+import ./rules/backlog { Made }
 import ./rules/changes { Change }
 import ./rules/entry { Entry }
 import ./rules/kept { Kept }
@@ -19,7 +20,7 @@ const area = page.StorageArea.unsent
 const deleted = "deleted"
 
 // The changes that the browser wouldn't save. They show in this tab, and are tried again.
-pub var unsaved = Map<Int, List<Change>>()
+pub var unsaved = Map<Int, List<Made>>()
 
 pub var jobs = Map<Int, Kept>()
 
@@ -43,11 +44,13 @@ fn read_all() {
   @unsaved.retain((number, _) => not @unreadable.has(number) and numbers.has(number))
 }
 
+fn last_saved(number: Int) -> Kept? {
+  job = try json.try_decode<Kept>(try Storage.get(area, key_of(number)))
+  if job.number == number { job } else { none }
+}
+
 pub fn newest(number: Int) -> Kept? {
-  var job = try json.try_decode<Kept>(try Storage.get(area, key_of(number)))
-  if job.number != number { return none }
-  for waiting in @unsaved.get(number) else [] { changes.apply(edit job, waiting, book.all) }
-  job
+  backlog.laid_over(try last_saved(number), @unsaved.get(number) else [], book.all)
 }
 
 // Returns the new job's number, or none if it couldn't be saved.
@@ -64,8 +67,15 @@ pub fn keep(form: Entry) -> Int? {
 pub fn change(number: Int, made: Change) {
   claim before Storage.set(_, key, text) { key == key_of(number) and text is not none }
 
-  @unsaved.get_or_insert(number, []).push(made)
+  (some(saved), some(job)) = (last_saved(number), newest(number)) else return read_all()
+
+  // A tab that's behind may still show a closed job as open.
+  if job.is_closed and made != :reopen { return read_all() }
+  @unsaved.get_or_insert(number, []).push(Made { change: made, turn: saved.next_turn() })
   save(number)
+  if edit @unsaved.get(number) is some(waiting) {
+    waiting[waiting.size - 1].turn.waiting_since = Clock.now()
+  }
 }
 
 pub fn try_again() {

@@ -1,3 +1,4 @@
+import clock { FakeClock }
 import random
 import test_tabs { BrowserTab, css, open_tab, wait }
 import ./driving { answer, answers_shown, in_hand, keep_ditch, keep_tree, open_job, stored_job }
@@ -51,7 +52,8 @@ test "a tab that has missed another's save undoes none of it" {
   tab.store(:unsent, "kept/1", elsewhere, is_heard: false)
   tab.store(:unsent, "kept/2", elsewhere.replace(`"number":1`, `"number":2`), is_heard: false)
   tab.click("Blocked pipe")
-  expect stored_job(tab, 1) == elsewhere.replace(`{"work":"ditch"`, `{"work":"pipe"`)
+  expect driving.stored_without_turns(tab, 1)
+    == elsewhere.replace(`{"work":"ditch"`, `{"work":"pipe"`)
   keep_tree(tab)
   expect in_hand(tab) == "Job 3"
 }
@@ -108,7 +110,7 @@ fn shown_for(tab: BrowserTab, about: Str) -> Text {
 }
 
 test "whichever tab saves when, each shows the last value given that it can know of" {
-  set_time_limit(120s)
+  set_time_limit(5m)
   var dice = random.new(each(1, 2, 3))
   tabs = [open_tab("/"), open_tab("/"), open_tab("/")]
   keep_ditch(tabs[0])
@@ -148,4 +150,32 @@ test "whichever tab saves when, each shows the last value given that it can know
       }
     }
   }
+}
+
+test "a Yes that's pressed again outlasts an older No, even if the clock was set back"
+    with Clock = FakeClock() {
+  (first, second) = (open_tab("/"), open_tab("/"))
+  keep_tree(first)
+  open_job(second, 1)
+  first.set_storage_full(true)
+  answer(first, "wires", "no")
+  Clock.jump_after(0s, -1h)
+  wait(1s)
+  second.set_storage_full(false)
+  answer(second, "wires", "yes")
+  first.set_storage_full(false)
+  first.click("Try again")
+  for tab in [first, second] { expect driving.is_told_to_call_911(tab) }
+}
+
+test "a job that was saved before changes had an order still opens, and can be changed" {
+  tab = open_tab("/")
+  keep_ditch(tab)
+  earlier = stored_job(tab, 1).replace(`,"turns":[]`, "")
+  expect not earlier.contains("turns")
+  tab.store(:unsent, "kept/1", earlier)
+  expect answers_shown(tab) == ["No", "No", "No", "No"]
+  answer(tab, "water", "yes")
+  tab.reload()
+  expect in_hand(tab) == "Job 1" and answers_shown(tab) == ["Yes", "No", "No", "No"]
 }

@@ -4,13 +4,15 @@ import time { Date }
 import ./entry { Entry }
 import ./kept { Kept, Telling }
 import ./parties { Party }
+import ./parts
 import ./records { Record }
-import ./replies
+import ./replies { Reply }
 import ./roster
 import ./securing { Secured }
 
 pub type Change =
   | fill_in(before: Entry, after: Entry)
+  | answer(Reply)
   | undo_addition(before: Entry, after: Entry)
   | mark_secured(Secured)
   | take_back_secured
@@ -33,7 +35,7 @@ pub fn apply(edit job: Kept, change: Change, records: [Record]) {
   }
 
   // No edit erases a mark, and no mark changes the form or another mark.
-  claim change is :fill_in(_, _) | :undo_addition(_, _) or job.form == old job.form
+  claim change is :fill_in(_, _) | :answer(_) | :undo_addition(_, _) or job.form == old job.form
   claim change is :mark_secured(_) | :take_back_secured or job.secured == old job.secured
   claim every party: Party {
     (change is :mark_told(marked, _) and marked == party)
@@ -41,10 +43,20 @@ pub fn apply(edit job: Kept, change: Change, records: [Record]) {
       or job.told.get(party) == (old job.told).get(party)
   }
 
+  // An answer stays until its own question is answered, or an addition is undone.
+  claim every reply in old job.form.replies {
+    job.form.replies.has(reply)
+      or (change is :answer(given) and given.question == reply.question)
+      or change is :undo_addition(_, _)
+  }
+
   // On an open job, each change takes effect.
   claim if not old job.is_closed {
     match change {
-      :fill_in(before, after) => old job.form != before or job.form == after
+      :fill_in(before, after) => old job.form != before
+        or job.form == Entry { ..after, replies: before.replies }
+      :answer(reply) => job.form.replies.has(reply)
+        and job.form == Entry { ..old job.form, replies: job.form.replies }
       :undo_addition(before, after) => job.form
         == if old job.form == after { before } else { old job.form }
       :mark_secured(mark) => job.secured == mark
@@ -56,7 +68,12 @@ pub fn apply(edit job: Kept, change: Change, records: [Record]) {
 
   if job.is_closed and change != :reopen { return }
   match change {
-    :fill_in(before, after) => job.form = merged(job.form, before, after)
+    // Just what was edited is taken over, so that a tab that's behind undoes nothing of another's.
+    :fill_in(before, after) => job.form = parts.copied(parts.edited(before, after), after, job.form)
+    :answer(reply) => if job.form.replies.filter(other => other.question == reply.question)
+        != [reply] {
+      replies.note(edit job.form.replies, reply)
+    }
     // Merging would let an old answer replace a danger that another tab has reported since.
     :undo_addition(before, after) => if job.form == after { job.form = before }
     :mark_secured(mark) => job.secured = mark
@@ -70,40 +87,4 @@ pub fn apply(edit job: Kept, change: Change, records: [Record]) {
     :close(today) => job.is_closed = roster.row(job, records, today).group == :waiting
     :reopen => job.is_closed = false
   }
-}
-
-// Takes over just what was edited, so that a tab that's behind undoes nothing of another's.
-fn merged(newest: Entry, before: Entry, after: Entry) -> Entry {
-  claim if newest == before { result == after }
-
-  // An answer stays, unless this edit answered the same question.
-  claim if newest != before {
-    every reply in newest.replies {
-      result.replies.has(reply) or any given in after.replies {
-        given.question == reply.question and not before.replies.has(given)
-      }
-    }
-  }
-
-  if newest == before { return after }
-  var answered = copy newest.replies
-  for reply in after.replies {
-    if not before.replies.has(reply) { replies.note(edit answered, reply) }
-  }
-
-  Entry {
-    work: latest(newest.work, before.work, after.work),
-    road: latest(newest.road, before.road, after.road),
-    from: latest(newest.from, before.from, after.from),
-    to: latest(newest.to, before.to, after.to),
-    side: latest(newest.side, before.side, after.side),
-    first_offset: latest(newest.first_offset, before.first_offset, after.first_offset),
-    second_offset: latest(newest.second_offset, before.second_offset, after.second_offset),
-    date: latest(newest.date, before.date, after.date),
-    replies: answered,
-  }
-}
-
-fn latest<T: Equal + Copy + Owned>(newest: T, before: T, after: T) -> T {
-  if after == before { newest } else { after }
 }

@@ -27,7 +27,9 @@ test "two edits of the same old form both take effect" {
   for order in [[first, second], [second, first]] {
     var job = Kept { number: 1, form: seen }
     for which in order {
-      apply(edit job, :fill_in(seen, edited(seen, which)), book.all)
+      form = edited(seen, which)
+      change: Change = if form.replies is [reply] { :answer(reply) } else { :fill_in(seen, form) }
+      apply(edit job, change, book.all)
     }
 
     expect job.form == edited(edited(seen, first), second)

@@ -4,8 +4,10 @@ import time { Date }
 import ./entry { Entry }
 import ./ground { Span }
 import ./parties { Party }
+import ./parts { Part }
 import ./roads { Road }
 import ./securing { Secured }
+import ./turns { Turn }
 
 // A mark that a party was told these words, about this length of road.
 pub data Telling { day: Date, words: Text, road: Road, along: Span, is_stand_down: Bool = false }
@@ -18,12 +20,22 @@ pub data Kept {
   secured: Secured? = none,
   told: Map<Party, List<Telling>> = Map(),
   is_closed: Bool = false,
+  // When each part was last set.
+  turns: Map<Part, Turn> = Map(),
 }
 
 pub Kept is Json { is_saved = true }
 
 pub fn Kept.is_secured(self, today: Date) -> Bool {
   @secured is some(mark) and @form.read(today) is :ready(damage) and mark.covers(damage)
+}
+
+pub fn Kept.next_turn(self) -> Turn {
+  Turn { round: (@turns.values().map(turn => turn.round).max() else 0) + 1 }
+}
+
+pub fn Kept.was_set_after(self, part: Part, turn: Turn) -> Bool {
+  @turns.get(part) is some(last) and last.is_after(turn)
 }
 
 pub fn Kept.last_mark(self, party: Party) -> Telling? {

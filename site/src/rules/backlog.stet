@@ -1,0 +1,58 @@
+// A tab's unsaved changes, laid over the job as it was last saved. Other tabs may have saved later
+// changes meanwhile, and those stay.
+import ./changes { Change }
+import ./damage { Answer }
+import ./kept { Kept }
+import ./parts { Part }
+import ./records { Record }
+import ./replies { Reply }
+import ./turns { Turn }
+
+pub data Made { change: Change, turn: Turn }
+
+pub fn laid_over(saved: Kept, backlog: [Made], records: [Record]) -> Kept {
+  var job = saved
+  for made in backlog {
+    change = what_is_left(made, saved) else continue
+    changes.apply(edit job, change, records)
+    for part in parts_set_by(change) { job.turns[part] = made.turn }
+  }
+
+  job
+}
+
+fn what_is_left(made: Made, saved: Kept) -> Change? {
+  match made.change {
+    :fill_in(before, after) => {
+      left = parts.edited(before, after).filter(field => not saved.was_set_after(field, made.turn))
+      Change.fill_in(before, parts.copied(left, after, before))
+    }
+    :answer(reply) if gives_way(reply, made.turn, saved) => none
+    else => made.change
+  }
+}
+
+fn gives_way(reply: Reply, turn: Turn, saved: Kept) -> Bool {
+  question = reply.question
+  if saved.was_set_after(:answer(question), turn) { return true }
+
+  // Where neither is known to be the later, the graver answer stands.
+  saved.turns.get(:answer(question)) == turn
+    and saved.form.replies.any(
+      other => other.question == question and gravity(other.answer) > gravity(reply.answer)
+    )
+}
+
+table gravity(answer: Answer) -> Int {
+  :no     => 0
+  :unsure => 1
+  :yes    => 2
+}
+
+fn parts_set_by(change: Change) -> List<Part> {
+  match change {
+    :fill_in(before, after) => parts.edited(before, after)
+    :answer(reply) => [:answer(reply.question)]
+    else => []
+  }
+}

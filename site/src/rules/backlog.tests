@@ -1,0 +1,28 @@
+import ../county/book
+import ../county/examples { Example }
+import ./fixtures { date }
+
+fn ditch() -> Kept {
+  Kept { number: 1, form: Example.town_line.entry(date("2027-03-01")) }
+}
+
+fn about_water(given: Answer) -> Change {
+  var form = ditch().form
+  form.answer(:hazard(:water), given)
+  :answer(form.replies[0])
+}
+
+// Each tab in turn saves one change.
+fn after_saving(in_order: [Made]) -> Kept {
+  var job = ditch()
+  for made in in_order { job = laid_over(job, [made], book.all) }
+  job
+}
+
+test "of two answers that have waited since the same instant, the graver stands" {
+  turn = Turn { round: 1, waiting_since: Clock.now() }
+  rising = [Answer.no, Answer.unsure, Answer.yes]
+  (first, second) = (each(0..3), each(0..3))
+  job = after_saving([first, second].map(at => Made { change: about_water(rising[at]), turn }))
+  expect job.form.answers().get(:hazard(:water)) == rising[max(first, second)]
+}
