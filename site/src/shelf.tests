@@ -179,3 +179,25 @@ test "a job that was saved before changes had an order still opens, and can be c
   tab.reload()
   expect in_hand(tab) == "Job 1" and answers_shown(tab) == ["Yes", "No", "No", "No"]
 }
+
+test "an older mark that's waiting gives way to a later one" {
+  (first, second) = (open_tab("/"), open_tab("/"))
+  keep_tree(first)
+  driving.mark_told(first, [:electric])
+  answer(first, "wires", "no")
+  open_job(second, 1)
+  first.set_storage_full(true)
+  driving.mark_told(first, [:electric])
+  first.click("Mark secured")
+  second.set_storage_full(false)
+  answer(second, "wires", "unsure")
+  answer(second, "still fall", "yes")
+  driving.mark_told(second, [:electric])
+  second.click("Mark secured")
+  first.set_storage_full(false)
+  first.click("Try again")
+  for tab in [first, second] {
+    expect driving.marks_shown(tab) == ["Electric: Told on Mar 1, 2027", "Town"]
+    expect driving.listed_as(tab) == ("Someone to tell", "Town")
+  }
+}

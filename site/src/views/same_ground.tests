@@ -282,7 +282,7 @@ test "an addition can't be undone once the job is closed, or is changed in eithe
   tab = open_tab("/")
   keep_waiting_ditch(tab)
   ditch = stored_job(tab, 1)
-  for turn in 0..3 {
+  for turn in 0..4 {
     tab.store(:unsent, "kept/1", ditch)
     enter_call(tab, "2.37", "2.39", "20", "24")
     tab.click("Add to Job 1")
@@ -290,6 +290,7 @@ test "an addition can't be undone once the job is closed, or is changed in eithe
     match turn {
       0 => tab.click("Close Job 1")
       1 => answer(tab, "water", "yes")
+      2 => answer(tab, "water", "no")
       else => tab.store(:unsent, "kept/1", ditch.replace(`"27"`, `"28"`))
     }
 
@@ -332,4 +333,44 @@ test "on a phone, a double press adds the call once, and presses nothing else" {
   expect shown(tab) == stretched_ditch
   tab.click("Undo")
   expect shown(tab) == longer_call and stored_job(tab, 1) == ditch
+}
+
+test "an addition outlasts an older edit and older answers that wait in another tab, but not a Yes" {
+  set_time_limit(120s)
+  (first, second) = (open_tab("/"), open_tab("/"))
+  keep_ditch(first)
+  answer(first, "water", "yes")
+  first.set_storage_full(true)
+  answer(first, "water", "no")
+  answer(first, "cutting under", "no")
+  answer(first, "other way", "yes")
+  first.type("To milepost", "2.4")
+  second.set_storage_full(false)
+  enter_longer_call(second)
+  answer(second, "water", "yes")
+  for about in ["cutting under", "other way"] { answer(second, about, "unsure") }
+  second.click("Add to Job 1")
+  first.set_storage_full(false)
+  first.click("Try again")
+  for tab in [first, second] {
+    expect shown(tab) == stretched_ditch
+    expect answers_shown(tab) == ["Yes", "Not sure", "Yes", "Not sure"]
+  }
+}
+
+test "an Undo that's waiting doesn't take away a Yes that another tab has given again" {
+  set_time_limit(120s)
+  (first, second) = (open_tab("/"), open_tab("/"))
+  keep_ditch(first)
+  enter_call(first, "2.37", "2.39", "20", "24")
+  answer(first, "water", "yes")
+  first.click("Add to Job 1")
+  first.set_storage_full(true)
+  first.click("Undo")
+  second.set_storage_full(false)
+  driving.open_job(second, 1)
+  answer(second, "water", "yes")
+  first.set_storage_full(false)
+  first.click("Try again")
+  expect answers_shown(second) == ["Yes", "No", "No", "No"]
 }
