@@ -10,7 +10,9 @@ import ./rules/damage { Answer, Damage, Question }
 import ./rules/entry { Entry, Problem }
 import ./rules/follow_ups
 import ./rules/kept { Kept }
+import ./rules/parts { Part }
 import ./rules/portions { Portion }
+import ./rules/turns { Turn }
 import ./shelf
 
 var opened_on = today()
@@ -133,8 +135,11 @@ fn swap(next: Hand, notice: Str, is_run: Bool) {
   offer_undo(Offer { before, after: @hand, notice })
 }
 
-// After an addition, `replaced` is the form that the kept job had.
-data Offer { before: Hand, after: Hand, notice: Text, replaced: Entry? = none }
+live form_turns = @kept_job?.form_turns() else Map()
+
+// After an addition, `replaced` is the form that the kept job had, and `form_turns` are those that
+// it was left with.
+data Offer { before: Hand, after: Hand, notice: Text, replaced: Entry? = none, form_turns: Map<Part, Turn> = Map() }
 
 var last_offer: Offer? = none
 
@@ -144,7 +149,7 @@ action offer_undo(offer: Offer) {
   @last_offer = offer
   if not await toasts.show_with_button(offer.notice, "Undo") { return }
   if (offer.after.number, offer.replaced) is (some(kept_as), some(replaced)) {
-    shelf.change(kept_as, :undo_addition(replaced, offer.after.form))
+    shelf.change(kept_as, :undo_addition(replaced, offer.after.form, offer.form_turns))
     if shelf.jobs.get(kept_as)?.form != replaced {
       toasts.show(
         "Job {kept_as} has just changed, so it wasn't put back.",
@@ -159,11 +164,12 @@ action offer_undo(offer: Offer) {
 
 // Undo would throw away what another tab has done to the job since, and can't change a closed one.
 task withdraw_stale_undo {
-  restart on @hand, @is_closed
+  restart on @hand, @is_closed, @form_turns
 
   offer = @last_offer else return
   changes_job = offer.before.number == @number or offer.replaced is not none
-  if offer.after != @hand or (@is_closed and changes_job) { offer_undo.stop() }
+  was_set_again = offer.replaced is not none and offer.form_turns != @form_turns
+  if offer.after != @hand or was_set_again or (@is_closed and changes_job) { offer_undo.stop() }
 }
 
 // Returns false if the browser couldn't save the job, which stays in hand either way.
@@ -178,7 +184,7 @@ pub fn add_to(kept_as: Int) {
   before = @hand
   replaced = shelf.add_call(kept_as, before.form, @calendar_day)
   @saved_number.set(kept_as)
-  offer_undo(Offer { before, after: @hand, notice: "Added to Job {kept_as}.", replaced })
+  offer_undo(Offer { before, after: @hand, notice: "Added to Job {kept_as}.", replaced, form_turns: @form_turns })
 }
 
 // An answer that's pressed again keeps its ground. It's still saved, since it's now later than any

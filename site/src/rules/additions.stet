@@ -4,7 +4,9 @@ import ./damage { Answer, Hazard, Question }
 import ./entry { Entry }
 import ./ground { Area, Foot }
 import ./kept { Kept }
+import ./parts { Part }
 import ./replies { Reply, has_one_for_each_question }
+import ./turns { Turn }
 
 pub fn can_add(job: Kept, call: Entry, today: Date) -> Bool {
   claim result
@@ -27,7 +29,7 @@ pub fn added(job: Kept, call: Entry, today: Date) -> Kept? {
 
   // It keeps its number, its marks and its date.
   claim if result is some(grown) {
-    identical(grown, Kept { ..job, form: grown.form })
+    identical(grown, Kept { ..job, form: grown.form, turns: grown.turns })
       and (grown.form.road, grown.form.work, grown.form.date)
         == (job.form.road, job.form.work, job.form.date)
   }
@@ -59,7 +61,19 @@ pub fn added(job: Kept, call: Entry, today: Date) -> Kept? {
   if not can_add(job, call, today) { return none }
   stretched = try job.form.stretched_over(call)
   form = with_answers_of(call, stretched)
-  Kept { ..job, form }
+  Kept { ..job, form, turns: turns_after(job, form, call) }
+}
+
+// The addition is later than any change that's waiting in another tab.
+fn turns_after(job: Kept, grown: Entry, call: Entry) -> Map<Part, Turn> {
+  turn = job.next_turn()
+  var stamped = copy job.turns
+  for field in parts.edited(job.form, grown) { stamped[field] = turn }
+  for reply in call.replies {
+    if reply.is_warning() { stamped[:added_warning(reply.question)] = turn }
+  }
+
+  stamped
 }
 
 // From the foreman's "yes" on either call to the advice for the job that they become.
@@ -84,14 +98,12 @@ pub proof fn no_danger_is_dropped(
   }
 }
 
-spec fn is_warning(reply: Reply) -> Bool { reply.question is :hazard(_) and reply.answer != :no }
-
 // Either call's danger or doubt is still there, unless a doubt has become a yes. Any other answer
 // of the kept job's stays while it holds, unless the second call warns of that very hazard.
 spec fn keeps_answers(form: Entry, own: [Reply], heard: [Reply]) -> Bool {
   has_one_for_each_question(form.replies)
     and every reply: Reply {
-      if (own.has(reply) or heard.has(reply)) and is_warning(reply) {
+      if (own.has(reply) or heard.has(reply)) and reply.is_warning() {
         any now in form.replies {
           now.question == reply.question and (now.answer == reply.answer or now.answer == :yes)
         }
@@ -100,7 +112,7 @@ spec fn keeps_answers(form: Entry, own: [Reply], heard: [Reply]) -> Bool {
     and every reply in own {
       if reply.holds_for(form.road, form.work, form.area()) {
         form.replies.has(reply)
-          or any other in heard { other.question == reply.question and is_warning(other) }
+          or any other in heard { other.question == reply.question and other.is_warning() }
       }
     }
 }
@@ -128,7 +140,7 @@ fn with_answers_of(call: Entry, stretched: Entry) -> Entry {
   }
 
   prove every reply in call.replies {
-    if is_tidy and is_warning(reply) { heard.get(reply.question) == reply.answer }
+    if is_tidy and reply.is_warning() { heard.get(reply.question) == reply.answer }
   } by {
     if is_tidy {
       replies.only_reply_counts(call.replies, reply, road, work, area)
@@ -141,7 +153,7 @@ fn with_answers_of(call: Entry, stretched: Entry) -> Entry {
     invariant every now in answered { stretched.replies.has(now) or call.replies.has(now) }
     invariant every earlier in call.replies[..at] {
       if is_tidy
-          and is_warning(earlier)
+          and earlier.is_warning()
           and replaces(earlier.question, earlier.answer, own.get(earlier.question)) {
         answered.has(earlier)
       }

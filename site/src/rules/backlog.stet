@@ -28,6 +28,8 @@ fn what_is_left(made: Made, saved: Kept) -> Change? {
       Change.fill_in(before, parts.copied(left, after, before))
     }
     :answer(reply) if gives_way(reply, made.turn, saved) => none
+    :mark_secured(_) | :take_back_secured if saved.was_set_after(:secured, made.turn) => none
+    :mark_told(party, _) | :take_back_told(party, _) if saved.was_set_after(:told(party), made.turn) => none
     else => made.change
   }
 }
@@ -36,8 +38,9 @@ fn gives_way(reply: Reply, turn: Turn, saved: Kept) -> Bool {
   question = reply.question
   if saved.was_set_after(:answer(question), turn) { return true }
 
-  // Where neither is known to be the later, the graver answer stands.
-  saved.turns.get(:answer(question)) == turn
+  // Where neither is known to be the later, the graver answer stands. A call that has been added
+  // since could have been answered at any time.
+  (saved.turns.get(:answer(question)) == turn or saved.was_set_after(:added_warning(question), turn))
     and saved.form.replies.any(
       other => other.question == question and gravity(other.answer) > gravity(reply.answer)
     )
@@ -53,6 +56,8 @@ fn parts_set_by(change: Change) -> List<Part> {
   match change {
     :fill_in(before, after) => parts.edited(before, after)
     :answer(reply) => [:answer(reply.question)]
+    :mark_secured(_) | :take_back_secured => [:secured]
+    :mark_told(party, _) => [:told(party)]
     else => []
   }
 }

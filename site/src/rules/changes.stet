@@ -4,16 +4,17 @@ import time { Date }
 import ./entry { Entry }
 import ./kept { Kept, Telling }
 import ./parties { Party }
-import ./parts
+import ./parts { Part }
 import ./records { Record }
 import ./replies { Reply }
 import ./roster
 import ./securing { Secured }
+import ./turns { Turn }
 
 pub type Change =
   | fill_in(before: Entry, after: Entry)
   | answer(Reply)
-  | undo_addition(before: Entry, after: Entry)
+  | undo_addition(before: Entry, after: Entry, form_turns: Map<Part, Turn>)
   | mark_secured(Secured)
   | take_back_secured
   | mark_told(Party, Telling)
@@ -35,7 +36,7 @@ pub fn apply(edit job: Kept, change: Change, records: [Record]) {
   }
 
   // No edit erases a mark, and no mark changes the form or another mark.
-  claim change is :fill_in(_, _) | :answer(_) | :undo_addition(_, _) or job.form == old job.form
+  claim change is :fill_in(_, _) | :answer(_) | :undo_addition(_, _, _) or job.form == old job.form
   claim change is :mark_secured(_) | :take_back_secured or job.secured == old job.secured
   claim every party: Party {
     (change is :mark_told(marked, _) and marked == party)
@@ -47,7 +48,7 @@ pub fn apply(edit job: Kept, change: Change, records: [Record]) {
   claim every reply in old job.form.replies {
     job.form.replies.has(reply)
       or (change is :answer(given) and given.question == reply.question)
-      or change is :undo_addition(_, _)
+      or change is :undo_addition(_, _, _)
   }
 
   // On an open job, each change takes effect.
@@ -57,8 +58,8 @@ pub fn apply(edit job: Kept, change: Change, records: [Record]) {
         or job.form == Entry { ..after, replies: before.replies }
       :answer(reply) => job.form.replies.has(reply)
         and job.form == Entry { ..old job.form, replies: job.form.replies }
-      :undo_addition(before, after) => job.form
-        == if old job.form == after { before } else { old job.form }
+      :undo_addition(before, after, form_turns) => job.form
+        == if old job.form == after and (old job).form_turns() == form_turns { before } else { old job.form }
       :mark_secured(mark) => job.secured == mark
       :take_back_secured => job.secured is none
       :mark_told(party, mark) => job.last_mark(party)?.words == mark.words
@@ -75,7 +76,7 @@ pub fn apply(edit job: Kept, change: Change, records: [Record]) {
       replies.note(edit job.form.replies, reply)
     }
     // Merging would let an old answer replace a danger that another tab has reported since.
-    :undo_addition(before, after) => if job.form == after { job.form = before }
+    :undo_addition(before, after, form_turns) => if job.form == after and job.form_turns() == form_turns { job.form = before }
     :mark_secured(mark) => job.secured = mark
     :take_back_secured => job.secured = none
     :mark_told(party, mark) => if job.last_mark(party)?.words != mark.words {

@@ -34,6 +34,10 @@ pub fn Kept.next_turn(self) -> Turn {
   Turn { round: (@turns.values().map(turn => turn.round).max() else 0) + 1 }
 }
 
+pub fn Kept.form_turns(self) -> Map<Part, Turn> {
+  @turns.filter((part, _) => part is not :secured | :told(_))
+}
+
 pub fn Kept.was_set_after(self, part: Part, turn: Turn) -> Bool {
   @turns.get(part) is some(last) and last.is_after(turn)
 }

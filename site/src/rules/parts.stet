@@ -1,6 +1,7 @@
 // The parts of a kept job that tabs can change independently.
 import ./damage { Question }
 import ./entry { Entry }
+import ./parties { Party }
 
 pub type Part =
   | work
@@ -12,6 +13,9 @@ pub type Part =
   | second_offset
   | date
   | answer(Question)
+  | added_warning(Question)  // a second call's "yes" or "not sure" about a hazard
+  | secured
+  | told(Party)
 
 const fields: List<Part> = [:work, :road, :from, :to, :side, :first_offset, :second_offset, :date]
 

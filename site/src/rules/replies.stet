@@ -8,6 +8,8 @@ import ./roads { Road }
 // An area is none, here and below, if the mileposts or the distances couldn't be read.
 pub data Reply { question: Question, answer: Answer, road: Road, work: Work, area: Area? }
 
+pub fn Reply.is_warning(self) -> Bool { @question is :hazard(_) and @answer != :no }
+
 pub spec fn Reply.holds_for(self, road: Road, work: Work, area: Area?) -> Bool {
   if @question is :hazard(_) and @answer != :no { return true }
   if @road != road or @work != work { return false }

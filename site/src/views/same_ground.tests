@@ -1,7 +1,7 @@
 import test_tabs { BrowserTab, css, open_tab, wait }
 import ../driving {
   answer, answers_shown, in_hand, keep_ditch, keep_tree, keep_waiting_ditch, listed_as, marks_shown,
-  place, responsible, stored_job,
+  place, responsible, stored_job, stored_without_turns,
 }
 
 with test_tabs
@@ -113,7 +113,7 @@ test "adding, case 2: a longer call stretches the job, in every tab" {
 // Adds the longer call to the waiting ditch, and returns the ditch as it was stored before that.
 fn add_longer_call(tab: BrowserTab) -> Text {
   keep_waiting_ditch(tab)
-  ditch = stored_job(tab, 1)
+  ditch = stored_without_turns(tab, 1)
   enter_longer_call(tab)
   tab.click("Add to Job 1")
   ditch
@@ -127,7 +127,7 @@ test "adding, case 3: for ten seconds, Undo puts back both the job and the call"
   tab.click("Undo")
   tab.reload()
   expect shown(tab) == longer_call and answers_shown(tab) == ["No", "No", "No"]
-  expect stored_job(tab, 1) == ditch
+  expect stored_without_turns(tab, 1) == ditch
   driving.show_jobs(tab)
   expect tab.texts(css(".waiting .mileposts")) == ["MP 2.340–2.430"]
 
@@ -318,7 +318,7 @@ test "an Undo that can't be saved says so, and is saved on another try" {
   expect shown(tab) == longer_call and tab.has_text(css(".unsaved"), "Your changes to Job 1")
   tab.set_storage_full(false)
   tab.click("Try again")
-  expect stored_job(tab, 1) == ditch
+  expect stored_without_turns(tab, 1) == ditch
 }
 
 test "on a phone, a double press adds the call once, and presses nothing else" {
@@ -332,7 +332,7 @@ test "on a phone, a double press adds the call once, and presses nothing else" {
   tab.double_click("Add to Job 1")
   expect shown(tab) == stretched_ditch
   tab.click("Undo")
-  expect shown(tab) == longer_call and stored_job(tab, 1) == ditch
+  expect shown(tab) == longer_call and stored_without_turns(tab, 1) == ditch
 }
 
 test "an addition outlasts an older edit and older answers that wait in another tab, but not a Yes" {
