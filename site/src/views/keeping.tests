@@ -128,3 +128,25 @@ test "a double press doesn't close the job that moves up the list" {
   tab.double_click("Close Job 1")
   expect tab.texts(css(".closed .title")) == ["Job 1: Washed-out ditch"]
 }
+
+test "a Yes that's waiting reopens a job that another tab has closed" {
+  (first, second) = (open_tab("/"), open_tab("/"))
+  keep_waiting_ditch(first)
+  show_jobs(second)
+  first.set_storage_full(true)
+  driving.answer(first, "water", "yes")
+  second.set_storage_full(false)
+  second.click("Close Job 1")
+  expect second.count(css(".closed .title")) == 1
+  expect driving.answers_shown(first) == ["Yes", "No", "No", "No"]
+  expect driving.safety_headline(first) == "secure the site first"
+  expect first.has_text(css(".unsaved"), "Your changes to Job 1 couldn't be saved")
+  first.set_storage_full(false)
+  first.click("Try again")
+  open_job(second, 1)
+  for tab in [first, second] {
+    expect listed_as(tab).0 == "Secure the site" and tab.count(css(".unsaved")) == 0
+    expect driving.marks_shown(tab)
+      == ["County", "Town", "Engineer"].map(party => "{party}: Changed since told")
+  }
+}
