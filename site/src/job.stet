@@ -139,7 +139,13 @@ live form_turns = @kept_job?.form_turns() else Map()
 
 // After an addition, `replaced` is the form that the kept job had, and `form_turns` are those that
 // it was left with.
-data Offer { before: Hand, after: Hand, notice: Text, replaced: Entry? = none, form_turns: Map<Part, Turn> = Map() }
+data Offer {
+  before: Hand,
+  after: Hand,
+  notice: Text,
+  replaced: Entry? = none,
+  form_turns: Map<Part, Turn> = Map(),
+}
 
 var last_offer: Offer? = none
 
@@ -184,7 +190,13 @@ pub fn add_to(kept_as: Int) {
   before = @hand
   replaced = shelf.add_call(kept_as, before.form, @calendar_day)
   @saved_number.set(kept_as)
-  offer_undo(Offer { before, after: @hand, notice: "Added to Job {kept_as}.", replaced, form_turns: @form_turns })
+  offer_undo(Offer {
+    before,
+    after: @hand,
+    notice: "Added to Job {kept_as}.",
+    replaced,
+    form_turns: @form_turns,
+  })
 }
 
 // An answer that's pressed again keeps its ground. It's still saved, since it's now later than any

@@ -59,7 +59,11 @@ pub fn apply(edit job: Kept, change: Change, records: [Record]) {
       :answer(reply) => job.form.replies.has(reply)
         and job.form == Entry { ..old job.form, replies: job.form.replies }
       :undo_addition(before, after, form_turns) => job.form
-        == if old job.form == after and (old job).form_turns() == form_turns { before } else { old job.form }
+        == if old job.form == after and (old job).form_turns() == form_turns {
+          before
+        } else {
+          old job.form
+        }
       :mark_secured(mark) => job.secured == mark
       :take_back_secured => job.secured is none
       :mark_told(party, mark) => job.last_mark(party)?.words == mark.words
@@ -76,7 +80,10 @@ pub fn apply(edit job: Kept, change: Change, records: [Record]) {
       replies.note(edit job.form.replies, reply)
     }
     // Merging would let an old answer replace a danger that another tab has reported since.
-    :undo_addition(before, after, form_turns) => if job.form == after and job.form_turns() == form_turns { job.form = before }
+    :undo_addition(before, after, form_turns) => if job.form == after
+        and job.form_turns() == form_turns {
+      job.form = before
+    }
     :mark_secured(mark) => job.secured = mark
     :take_back_secured => job.secured = none
     :mark_told(party, mark) => if job.last_mark(party)?.words != mark.words {
