@@ -69,8 +69,9 @@ pub fn change(number: Int, made: Change) {
 
   (some(saved), some(job)) = (last_saved(number), newest(number)) else return read_all()
 
-  // A tab that's behind may still show a closed job as open.
-  if job.is_closed and made != :reopen { return read_all() }
+  // A tab that's behind may still show a closed job as open. A danger reported there reopens it.
+  reopens = made == :reopen or (made is :answer(reply) and reply.is_warning())
+  if job.is_closed and not reopens { return read_all() }
   @unsaved.get_or_insert(number, []).push(Made { change: made, turn: saved.next_turn() })
   save(number)
   if edit @unsaved.get(number) is some(waiting) {

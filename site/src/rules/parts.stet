@@ -38,6 +38,6 @@ pub fn copied(chosen: [Part], source: Entry, form: Entry) -> Entry {
       form.second_offset
     },
     date: if chosen.has(:date) { source.date } else { form.date },
-    replies: form.replies,
+    replies: copy form.replies,
   }
 }

@@ -150,3 +150,40 @@ test "a Yes that's waiting reopens a job that another tab has closed" {
       == ["County", "Town", "Engineer"].map(party => "{party}: Changed since told")
   }
 }
+
+test "so does any other waiting change, but none brings back a job that was deleted" {
+  set_time_limit(120s)
+  tab = open_tab("/")
+  keep_waiting_ditch(tab)
+  waiting = stored_job(tab, 1)
+  closed = waiting.replace(`"is_closed":false`, `"is_closed":true`)
+  for control in ["Blocked pipe", "Mark secured", "Take back the mark for Town of Alder"] {
+    tab.store(:unsent, "kept/1", waiting)
+    tab.set_storage_full(true)
+    tab.click(control)
+    own = tab.texts(css(".desk"))
+    tab.set_storage_full(false)
+    tab.store(:unsent, "kept/1", closed)
+    expect tab.texts(css(".desk")) == own and not tab.is_visible("Reopen Job 1")
+    tab.click("Try again")
+    tab.reload()
+    expect tab.texts(css(".desk")) == own and not tab.is_visible("Reopen Job 1")
+  }
+
+  tab.set_storage_full(true)
+  driving.answer(tab, "water", "yes")
+  tab.set_storage_full(false)
+  tab.store(:unsent, "kept/1", "deleted", is_heard: false)
+  tab.click("Try again")
+  expect stored_job(tab, 1) == "deleted" and in_hand(tab) == ""
+}
+
+test "so does a danger or a doubt from a tab that hadn't heard of the closing" {
+  tab = open_tab("/")
+  keep_waiting_ditch(tab)
+  closed = stored_job(tab, 1).replace(`"is_closed":false`, `"is_closed":true`)
+  tab.store(:unsent, "kept/1", closed, is_heard: false)
+  driving.answer(tab, "water", each("yes", "unsure"))
+  tab.reload()
+  expect listed_as(tab).0 == "Secure the site"
+}
