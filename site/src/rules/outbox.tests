@@ -146,3 +146,38 @@ test "a No that has lapsed is a doubt too, but only while wires are asked about"
   tab.click("Pothole")
   expect marks_shown(tab).last() == "Electric: {to_stand_down}"
 }
+
+const take_back = "Take back the mark for Town of Alder"
+
+fn tell_town_twice(tab: BrowserTab) {
+  driving.keep_waiting_ditch(tab)
+  tab.type("To milepost", "2.42")
+  mark_told(tab, [:town])
+}
+
+test "a double click or tap on Take back takes back one mark" {
+  tab = open_tab("/")
+  tell_town_twice(tab)
+  if each(none, some(150ms), some(300ms)) is some(gap) {
+    tab.resize(390, 800)
+    tab.tap(take_back)
+    wait(gap)
+    tab.tap(take_back)
+  } else {
+    tab.resize(1280, 900)
+    tab.double_click(take_back)
+  }
+
+  expect marks_shown(tab)[1] == "Town: {changed}"
+  tab.type("To milepost", "2.38")
+  expect marks_shown(tab)[1..] == ["Town: {to_stand_down}", "Engineer: {to_stand_down}"]
+}
+
+test "presses on Take back that are a second or more apart each count" {
+  tab = open_tab("/")
+  tell_town_twice(tab)
+  tab.click(take_back)
+  wait(each(1s, 2s))
+  tab.click(take_back)
+  expect marks_shown(tab)[1] == "Town"
+}
