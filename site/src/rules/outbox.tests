@@ -181,3 +181,50 @@ test "presses on Take back that are a second or more apart each count" {
   tab.click(take_back)
   expect marks_shown(tab)[1] == "Town"
 }
+
+// The county has two marks, the engineer has two and is to be stood down, and the town and Okafor
+// have been stood down.
+fn mark_a_lot(tab: BrowserTab) {
+  keep_ditch(tab)
+  answer(tab, "driveway", "yes")
+  mark_told(tab, [:county, :town, :okafor, :engineer])
+  tab.type("To milepost", "2.42")
+  mark_told(tab, [:county, :engineer])
+  tab.click("Mark secured")
+  driving.place(tab, "2.3", "2.35")
+  for party in [Party.town, Party.okafor] {
+    wait(1s)
+    mark_told(tab, [party])
+  }
+}
+
+test "on any button for a mark, two presses within half a second do what one does" {
+  set_time_limit(5m)
+  tab = open_tab("/")
+  mark_a_lot(tab)
+  marked = driving.stored_job(tab, 1)
+  tab.resize(each(390, 1280), 900)
+  buttons = ["Mark secured", "Take back the secured mark"]
+    + [Party.county, Party.engineer].map(party => "Mark told: {party.title}")
+    + [Party.county, Party.engineer, Party.town, Party.okafor].map(
+      party => "Take back the mark for {party.title}"
+    )
+  for button in buttons {
+    var outcomes = List<Text>()
+    for gaps in [List<Duration>(), [0ms], [490ms]] {
+      wait(1s)
+      tab.store(:unsent, "kept/1", marked)
+      tab.hover(button)
+      for gap in [0ms] + gaps {
+        wait(gap)
+        tab.pointer_down()
+        tab.pointer_up()
+      }
+
+      outcomes.push(driving.stored_job(tab, 1))
+    }
+
+    expect outcomes[0] != marked
+    expect (button, outcomes.count(outcome => outcome != outcomes[0])) == (button, 0)
+  }
+}
