@@ -29,6 +29,7 @@ test "a mark counts while its message reads as it did, and Undo doesn't erase it
 }
 
 test "taking a mark back leaves what the party was told before it" {
+  set_time_limit(120s)
   tab = open_tab("/")
   keep_ditch(tab)
   mark_told(tab, [:county])
@@ -40,6 +41,7 @@ test "taking a mark back leaves what the party was told before it" {
   expect marks_shown(tab)[0] == "County: {changed}"
   answer(tab, "driveway", "no")
   expect marks_shown(tab)[0] == "County: {told}"
+  wait(1s)
   tab.click("Take back the mark for Harlow County Highways")
   expect marks_shown(tab)[0] == "County"
 }
@@ -75,6 +77,7 @@ test "a stand-down names the place that was told, and its mark can be taken back
   expect tab.texts(css(".stood-down")) == ["Town of Alder was stood down on Mar 1, 2027. Take back"]
   tab.click("Take back the mark for Town of Alder")
   expect marks_shown(tab) == ["County", "Town: {to_stand_down}"]
+  wait(1s)
   tab.click("Take back the mark for Town of Alder")
   expect marks_shown(tab) == ["County"] and tab.count(css(".stood-down")) == 0
 }

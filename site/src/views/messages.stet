@@ -43,12 +43,28 @@ view StoodDown(kept: Kept, party: Party) {
   }
 }
 
+// Two presses within half a second are one, and two that are a second apart each count.
+const double_press_ms = 750.0
+
+data Press { number: Int, party: Party, at_ms: F64 }
+
+var last_press: Press? = none
+
+// The button stays for the mark before, so the page doesn't drop a double press on it by itself.
+fn take_back(number: Int, party: Party, mark: Telling, at_ms: F64) {
+  is_repeat = @last_press is some(last)
+    and (last.number, last.party) == (number, party)
+    and at_ms - last.at_ms < double_press_ms
+  @last_press = Press { number, party, at_ms }
+  if not is_repeat { shelf.change(number, :take_back_told(party, mark)) }
+}
+
 view TakeBack(number: Int, party: Party, mark: Telling) {
   <button
     class="link"
     disabled={job.is_closed}
     aria-label="Take back the mark for {party.title}"
-    on.click={shelf.change(number, :take_back_told(party, mark))}
+    on.click={take_back(number, party, mark, event.time_stamp)}
   >
     "Take back"
   </button>
