@@ -280,3 +280,63 @@ test "clicking and typing at random in a kept job, with a second tab open, break
   for one in [tab, other] { show_jobs(one) }
   expect tab.texts(css(".job-list td")) == other.texts(css(".job-list td"))
 }
+
+// Job 1 is in the wires.
+fn oak_job(number: Int) -> Text {
+  var form = Example.oak.entry(fixtures.date("2027-03-01"))
+  if number == 1 { form.answer(:hazard(:wires), :yes) }
+  json.encode(Kept { number, form })
+}
+
+fn list_of_oaks(count: Int) -> BrowserTab {
+  tab = open_tab("/")
+  for number in 1..=count {
+    tab.store(:unsent, "kept/{number}", oak_job(number), is_heard: false)
+  }
+
+  tab.reload()
+  show_jobs(tab)
+  tab
+}
+
+// Returns false if there's no such page.
+fn turn_to(tab: BrowserTab, which: Str) -> Bool {
+  button = css(".to_secure [aria-label='{which} page']")
+  if tab.count(button) == 0 or tab.is_disabled(button) { return false }
+  tab.click(button)
+  true
+}
+
+// The jobs to secure, from the first page to the last.
+fn within_reach(tab: BrowserTab) -> List<Text> {
+  while turn_to(tab, "Previous") {}
+  var listed = tab.texts(css(".to_secure .title"))
+  while turn_to(tab, "Next") { listed.extend(tab.texts(css(".to_secure .title"))) }
+  listed
+}
+
+fn oaks(count: Int, without: Int = 0) -> List<Text> {
+  numbers = List.filled_by(count, at => at + 1).filter(number => number != without)
+  numbers.map(number => "Job {number}: Fallen tree")
+}
+
+test "26 jobs at 10 to a page can all be reached once one is deleted, or secured in another tab" {
+  set_time_limit(120s)
+  (gone, is_deleted) = each((26, true), (2, true), (26, false))
+  tab = list_of_oaks(26)
+  tab.type(css(".to_secure select"), "10")
+  if gone == 26 { expect turn_to(tab, "Next") and turn_to(tab, "Next") }
+  if is_deleted {
+    tab.click("Delete Job {gone}")
+    tab.click(css("dialog button", text: "Delete"))
+  } else {
+    other = open_tab("/")
+    show_jobs(other)
+    expect turn_to(other, "Next")
+    other.click("Open Job {gone}")
+    other.click("Mark secured")
+  }
+
+  expect tab.texts(css(".to_secure h2")) == ["Secure the site (25)"]
+  expect within_reach(tab) == oaks(26, without: gone)
+}
