@@ -340,3 +340,19 @@ test "26 jobs at 10 to a page can all be reached once one is deleted, or secured
   expect tab.texts(css(".to_secure h2")) == ["Secure the site (25)"]
   expect within_reach(tab) == oaks(26, without: gone)
 }
+
+test "at any page size, every job is within reach as another tab shrinks or grows its group" {
+  set_time_limit(5m)
+  tab = list_of_oaks(26)
+  tab.type(css(".to_secure select"), each("10", "25", "50"))
+
+  // Each look leaves the list on its last page.
+  for count in [51, 50, 26, 25, 21, 20, 11, 10, 1, 11, 25, 26, 51, 3] {
+    for number in 1..=51 {
+      text = if number <= count { oak_job(number) } else { "deleted" }
+      if tab.stored(:unsent, "kept/{number}") != text { tab.store(:unsent, "kept/{number}", text) }
+    }
+
+    expect within_reach(tab) == oaks(count)
+  }
+}
