@@ -86,7 +86,8 @@ view Listing(group: Group, rows: List<Row>, on.open: Int) {
           <Cell line={line} group={group} field={field} on.open={on.open(line.number)}/>
         }
       </data_table.Table>
-      if rows.size > data_table.Query {}.page_size {
+      // A long group that fits one page still needs the choice of page size.
+      if @table.page_count > 1 or rows.size > data_table.Query {}.page_size {
         <data_table.Footer table={@table} label="Pages of {group.title}"/>
       }
     }
