@@ -31,6 +31,9 @@ pub fn Kept.is_secured(self, today: Date) -> Bool {
 }
 
 pub fn Kept.next_turn(self) -> Turn {
+  // A new change never gives way to one that's already saved, whatever the clock says.
+  claim every _, turn in @turns { result.round > turn.round }
+
   Turn { round: (@turns.values().map(turn => turn.round).max() else 0) + 1 }
 }
 
