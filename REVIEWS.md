@@ -1,5 +1,8 @@
 # Reviews
 
+The four bugs below have since been fixed, and "Not sure" about wires no longer stands the co-op down.
+The other findings for the owner stay as they are.
+
 ## January 8, 2027, a second review, of a7c3d54
 
 Two more bugs, both in kept jobs. The code hasn't changed since the review below, so its two bugs are

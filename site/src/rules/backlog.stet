@@ -18,7 +18,7 @@ pub fn laid_over(saved: Kept, backlog: [Made], records: [Record]) -> Kept {
     }
   }
 
-  // A yes that was saved goes only for a later answer, or with the addition that it came in.
+  // A yes that was saved goes only for a later answer, or for the Undo of an addition.
   claim every reply in saved.form.replies {
     if reply.answer == :yes and every made in backlog { not may_replace(made, reply, saved) } {
       shows_yes(result, reply)
