@@ -98,12 +98,14 @@ pub proof fn no_danger_is_dropped(
   }
 }
 
+spec fn is_warning(reply: Reply) -> Bool { reply.question is :hazard(_) and reply.answer != :no }
+
 // Either call's danger or doubt is still there, unless a doubt has become a yes. Any other answer
 // of the kept job's stays while it holds, unless the second call warns of that very hazard.
 spec fn keeps_answers(form: Entry, own: [Reply], heard: [Reply]) -> Bool {
   has_one_for_each_question(form.replies)
     and every reply: Reply {
-      if (own.has(reply) or heard.has(reply)) and reply.is_warning() {
+      if (own.has(reply) or heard.has(reply)) and is_warning(reply) {
         any now in form.replies {
           now.question == reply.question and (now.answer == reply.answer or now.answer == :yes)
         }
@@ -112,7 +114,7 @@ spec fn keeps_answers(form: Entry, own: [Reply], heard: [Reply]) -> Bool {
     and every reply in own {
       if reply.holds_for(form.road, form.work, form.area()) {
         form.replies.has(reply)
-          or any other in heard { other.question == reply.question and other.is_warning() }
+          or any other in heard { other.question == reply.question and is_warning(other) }
       }
     }
 }
@@ -140,7 +142,7 @@ fn with_answers_of(call: Entry, stretched: Entry) -> Entry {
   }
 
   prove every reply in call.replies {
-    if is_tidy and reply.is_warning() { heard.get(reply.question) == reply.answer }
+    if is_tidy and is_warning(reply) { heard.get(reply.question) == reply.answer }
   } by {
     if is_tidy {
       replies.only_reply_counts(call.replies, reply, road, work, area)
@@ -153,7 +155,7 @@ fn with_answers_of(call: Entry, stretched: Entry) -> Entry {
     invariant every now in answered { stretched.replies.has(now) or call.replies.has(now) }
     invariant every earlier in call.replies[..at] {
       if is_tidy
-          and earlier.is_warning()
+          and is_warning(earlier)
           and replaces(earlier.question, earlier.answer, own.get(earlier.question)) {
         answered.has(earlier)
       }
