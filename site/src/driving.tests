@@ -9,6 +9,11 @@ pub fn place(tab: BrowserTab, from: Str, to: Str) {
   tab.type("To milepost", to)
 }
 
+pub fn date_it(tab: BrowserTab, day: Str) {
+  tab.type("Date found", day)
+  tab.press("enter")
+}
+
 pub fn responsible(tab: BrowserTab) -> List<Text> { tab.texts(css(".verdicts h3")) }
 
 // `about` is any words from the question, and `given` is "yes", "no" or "unsure".

@@ -201,3 +201,63 @@ test "an older mark that's waiting gives way to a later one" {
     expect driving.listed_as(tab) == ("Someone to tell", "Town")
   }
 }
+
+test "one Try again saves the waiting changes to every job" {
+  tab = open_tab("/")
+  driving.keep_waiting_ditch(tab)
+  keep_tree(tab)
+  tab.set_storage_full(true)
+  tab.click("Mark secured")
+  open_job(tab, 1)
+  answer(tab, "water", "yes")
+  expect tab.texts(css(".unsaved p"))[0]
+    .starts_with("Your changes to Job 1 and Job 2 couldn't be saved")
+  tab.set_storage_full(false)
+  tab.click("Try again")
+  tab.reload()
+  driving.show_jobs(tab)
+  expect tab.texts(css(".to_secure .title")) == ["Job 1: Washed-out ditch"]
+  expect tab.texts(css(".to_tell .title")) == ["Job 2: Fallen tree"]
+  expect tab.texts(css(".to_tell .badge")) == ["Wires", "Secured"]
+}
+
+const tree_ground = `{"along":{"from":15840,"to":15866},"across":{"from":18,"to":26}}`
+
+// This is written out as browsers hold it. A mark counts only for the very words of its message, so
+// it also catches a rewording that would unsettle everyone's kept jobs.
+const secured_and_told_tree = [
+  `{"number":1,"form":{"work":"tree","road":"mill_creek","from":"3","to":"3.005","side":"right",`,
+  `"first_offset":"18","second_offset":"26","date":"2027-03-01","replies":[`,
+  `{"question":{"hazard":"wires"},"answer":"unsure","road":"mill_creek","work":"tree","area":`,
+  tree_ground,
+  `}]},"secured":{"day":"2027-03-01","road":"mill_creek","area":`,
+  tree_ground,
+  `,"hazards":["wires"]},"told":[["electric",[{"day":"2027-03-01","words":"`,
+  `Danger to traffic isn't ruled out yet, so the site must be secured first.\n\n`,
+  `Pine Fork line desk: on Mar 1, 2027, a county crew found a fallen tree on Mill Creek Road at `,
+  `MP 3.000–3.005, 18–26 ft south of center.\n\nWires aren't ruled out. Please come and check, `,
+  `and call 555-0100 with what you find.\n\nOur job number is 1.",`,
+  `"road":"mill_creek","along":{"from":15840,"to":15866},"is_stand_down":false}]],`,
+  `["town",[{"day":"2027-03-01","words":"`,
+  `Danger to traffic isn't ruled out yet, so the site must be secured first.\n\n`,
+  `Keep away from the tree until it's known to be clear of wires.\n\n`,
+  `Alder public works: on Mar 1, 2027, a county crew found a fallen tree on Mill Creek Road at `,
+  `MP 3.000–3.005.\n\nBy the county's records, this is your job:\n• MP 3.000–3.005, 18–26 ft `,
+  `south of center (26 × 8 ft). Inside the right-of-way (RW-103, 1988 annexation).\n\n`,
+  `Please tell us at 555-0100 when your crew can get to it.\n\nOur job number is 1.",`,
+  `"road":"mill_creek","along":{"from":15840,"to":15866},"is_stand_down":false}]]],`,
+  `"is_closed":false,"turns":[["secured",{"round":1}],`,
+  `[{"answer":{"hazard":"wires"}},{"round":4,"waiting_since":"2027-03-01T09:00:00.000252Z"}]]}`,
+].join("")
+
+test "a job that's already in a browser opens with its marks counting, and is saved in that layout" {
+  tab = open_tab("/")
+  tab.store(:unsent, "kept/1", secured_and_told_tree)
+  open_job(tab, 1)
+  expect driving.marks_shown(tab) == ["Electric: Told on Mar 1, 2027", "Town: Told on Mar 1, 2027"]
+  expect driving.listed_as(tab) == ("Waiting", "Nobody")
+  tab.click("Close Job 1")
+  expect stored_job(tab, 1) != secured_and_told_tree
+  tab.click("Reopen Job 1")
+  expect stored_job(tab, 1) == secured_and_told_tree
+}

@@ -231,3 +231,16 @@ test "on any button for a mark, two presses within half a second do what one doe
     expect (button, outcomes.count(outcome => outcome != outcomes[0])) == (button, 0)
   }
 }
+
+test "taking back the co-op's stand-down while wires are Not sure asks it to come and check" {
+  tab = open_tab("/")
+  driving.keep_tree(tab)
+  mark_told(tab, [:electric, :town])
+  answer(tab, "wires", "no")
+  mark_told(tab, [:electric])
+  answer(tab, "wires", "unsure")
+  expect marks_shown(tab) == ["Town: {changed}"]
+  tab.click("Take back the mark for Pine Fork Electric Co-op")
+  expect marks_shown(tab) == ["Electric: {changed}", "Town: {changed}"]
+  expect letter_to(tab, :electric).contains("Please come and check")
+}

@@ -48,3 +48,20 @@ test "it outlasts an Undo, can be made again on a later day, and can be taken ba
   tab.click("Take back the secured mark")
   expect mark_shown(tab) == "Not marked secured."
 }
+
+test "another kind of damage and another date unsettle the told marks, but not the secured one" {
+  tab = open_tab("/")
+  keep_tree(tab)
+  tab.click("Mark secured")
+  driving.mark_told(tab, [:electric, :town])
+  tab.click("Blocked pipe")
+  driving.date_it(tab, "2027-02-27")
+  expect mark_shown(tab) == secured
+  expect driving.marks_shown(tab) == ["Electric: Changed since told", "Town: Changed since told"]
+  expect driving.listed_as(tab).0 == "Someone to tell"
+
+  tab.click("Fallen tree")
+  tab.click("Today")
+  expect driving.answers_shown(tab) == ["Yes", "No", "No"]
+  expect driving.listed_as(tab).0 == "Waiting"
+}

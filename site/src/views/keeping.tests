@@ -187,3 +187,34 @@ test "so does a danger or a doubt from a tab that hadn't heard of the closing" {
   tab.reload()
   expect listed_as(tab).0 == "Secure the site"
 }
+
+test "a Close that's waiting gives way to another tab's Yes" {
+  (first, second) = (open_tab("/"), open_tab("/"))
+  keep_waiting_ditch(first)
+  open_job(second, 1)
+  first.set_storage_full(true)
+  first.click("Close Job 1")
+  expect listed_as(first).0 == "Closed"
+  expect first.has_text(css(".unsaved"), "Your changes to Job 1 couldn't be saved")
+  for tab in [first, second] { tab.set_storage_full(false) }
+  driving.answer(second, "water", "yes")
+  expect driving.answers_shown(first) == ["Yes", "No", "No", "No"]
+  expect listed_as(first).0 == "Secure the site"
+  first.click("Try again")
+  for tab in [first, second] {
+    expect listed_as(tab).0 == "Secure the site" and tab.count(css(".unsaved")) == 0
+  }
+}
+
+test "a delete that can't be saved says so, and leaves the job in hand" {
+  tab = open_tab("/")
+  driving.keep_tree(tab)
+  mark_told(tab, [:town])
+  tab.click("Delete Job 1")
+  expect question_shown(tab)
+    == "Its site still needs securing. Town of Alder has been told of it, and won't be stood down. This can't be undone."
+  tab.set_storage_full(true)
+  confirm(tab)
+  expect tab.is_visible("The browser couldn't save that, so Job 1 isn't deleted.")
+  expect in_hand(tab) == "Job 1"
+}

@@ -106,3 +106,22 @@ test "a new job leaves the wires behind, and Undo brings them back" {
   tab.click("Oak across the road")
   expect answers_shown(tab)[0] == "Not sure"
 }
+
+test "a driveway is asked about only once its permit has begun" {
+  tab = open_tab("/")
+  tab.click("Blocked pipe")
+  tab.type("Road", "Heron Lake Road")
+  place(tab, "1", "1.005")
+  tab.click("north side")
+  tab.type("Feet from center", "14")
+  tab.type("Out to (feet)", "20")
+  expect responsible(tab) == ["Disputed: County or Northfall"]
+  expect tab.texts(css(".verdicts b")) == ["MP 1.000–1.005 · 26 × 6 ft"]
+  answer(tab, "Northfall driveway", "yes")
+  expect responsible(tab) == ["Northfall Timber"] and tab.has_text(css(".why"), "DP-38")
+  expect tab.has_text(css(".questions"), "driveway")
+
+  driving.date_it(tab, "2026-11-30")
+  expect responsible(tab) == ["Harlow County Highways"]
+  expect not tab.has_text(css(".questions"), "driveway")
+}

@@ -1,15 +1,10 @@
 import clock { FakeClock }
 import test_tabs { BrowserTab, css, open_blank_tab, open_tab, wait }
-import ../driving { answer, enter_tree_in_wires, is_told_to_call_911, responsible }
+import ../driving { answer, date_it, enter_tree_in_wires, is_told_to_call_911, responsible }
 import ../rules/fixtures
 import ../words/english
 
 with test_tabs
-
-fn date_it(tab: BrowserTab, day: Str) {
-  tab.type("Date found", day)
-  tab.press("enter")
-}
 
 fn expect_too_soon(tab: BrowserTab) {
   expect tab.texts(css(".correction")) == ["That date hasn't come yet."]

@@ -1,5 +1,6 @@
 import test_tabs { css, open_tab }
 import ../county/examples { Example }
+import ../driving
 
 with test_tabs
 
@@ -52,4 +53,26 @@ test "no button in the outlook changes the job, its answer or its messages" {
   }
 
   expect presses > 0
+}
+
+test "a pothole is the county's to the edge of the shoulder until the summer's patching ends" {
+  tab = open_tab("/")
+  tab.click("Pothole")
+  driving.place(tab, "3", "3.01")
+  tab.type("Feet from center", "10")
+  tab.type("Out to (feet)", "20")
+  driving.date_it(tab, "2026-10-31")
+  expect driving.responsible(tab) == ["Harlow County Highways", "Town of Alder"]
+  expect tab.texts(css(".verdicts .place > *")) == [
+    "MP 3.000–3.010 · 53 × 5 ft",
+    "10–15 ft south of center",
+    "MP 3.000–3.010 · 53 × 5 ft",
+    "15–20 ft south of center",
+  ]
+  expect tab.texts(css(".why"))[0].contains("AG-12")
+  expect tab.texts(css(".turn b")) == ["Nov 1, 2026", "May 1, 2027"]
+
+  driving.date_it(tab, "2026-11-01")
+  expect driving.responsible(tab) == ["Town of Alder"]
+  expect tab.texts(css(".verdicts b")) == ["MP 3.000–3.010 · 53 × 10 ft"]
 }
