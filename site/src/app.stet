@@ -3,6 +3,7 @@ import site
 import widgets/dialog
 import widgets/tabs
 import widgets/toasts
+import ./calendar
 import ./county/examples
 import ./job
 import ./rules/records { Record }
@@ -27,7 +28,7 @@ table Screen  | title: Str {
 var screen = Screen.desk
 
 fn try_out(record: Record) {
-  job.begin(examples.on_record(record, job.today()), "Damage placed on {record.id}.")
+  job.begin(examples.on_record(record, calendar.today()), "Damage placed on {record.id}.")
   show_desk()
 }
 
@@ -42,7 +43,7 @@ fn show_desk() {
 }
 
 view Page() {
-  live to_secure = roster.count_to_secure(shelf.jobs.values(), job.calendar_day)
+  live to_secure = roster.count_to_secure(shelf.jobs.values(), calendar.day)
 
   <header class="masthead" id="top">
     <h1>"Whose Job Is This Ditch"</h1>

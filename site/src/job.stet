@@ -1,8 +1,8 @@
 // The job in hand, which may be one of the kept jobs. Its answer follows from its form and the
 // calendar.
 import storage
-import time { Date }
 import widgets/toasts
+import ./calendar
 import ./county/book
 import ./county/examples { Example }
 import ./rules/changes { Change }
@@ -15,10 +15,7 @@ import ./rules/portions { Portion }
 import ./rules/turns { Turn }
 import ./shelf
 
-var opened_on = today()
-
-// This is `today()` for views and live values, which can't read the clock.
-pub var calendar_day = today()
+var opened_on = calendar.today()
 
 // Each tab has its own job in hand, so that tomorrow's visit doesn't begin with today's answers.
 live saved_number = storage.slot<Int?>("job number", none, area: :session, shows_notice: false)
@@ -43,10 +40,10 @@ live saved = storage.slot(
 
 pub live form = @kept_job?.form else @saved.value
 
-live reading = @form.read(@calendar_day)
+live reading = @form.read(calendar.day)
 pub live found: Damage? = if @reading is :ready(ready) { ready } else { none }
 pub live problem: Problem? = if @reading is :unfinished(unfinished) { unfinished } else { none }
-pub live advice = @form.advice(@calendar_day)
+pub live advice = @form.advice(calendar.day)
 
 pub live answers = @form.answers()
 
@@ -62,15 +59,6 @@ pub live shares: List<Portion> = if @found is some(found) {
   []
 }
 
-pub fn today() -> Date { time.date(Clock.now() + 1m * Window.utc_offset_minutes()) }
-
-task follow_calendar {
-  loop {
-    await sleep(1m)
-    @calendar_day = today()
-  }
-}
-
 // If a kept job is deleted while it's in hand, its form stays there, unkept.
 task copy_kept_form {
   restart on @form
@@ -84,8 +72,7 @@ live hand = Hand { number: @number, form: @form }
 
 // Changes the job in hand: by `change` if it's kept, and otherwise to `changed`.
 fn save(take changed: Entry, change: Change) {
-  // Midnight may have passed since the last look, and today's date mustn't be refused.
-  @calendar_day = today()
+  calendar.refresh()
   if @number is some(kept_as) { shelf.change(kept_as, change) }
 
   // A kept job may have just turned out to be deleted.
@@ -97,7 +84,7 @@ fn move_to(next: Hand) {
   is_same_job = next.number == @number
   @saved_number.set(next.number)
   if is_same_job { return save(next.form, :fill_in(@form, next.form)) }
-  @calendar_day = today()
+  calendar.refresh()
   @saved.set(next.form)
 }
 
@@ -186,9 +173,9 @@ pub fn keep() -> Bool {
 
 // Adds the unkept job in hand to a kept one, which takes its place.
 pub fn add_to(kept_as: Int) {
-  @calendar_day = today()
+  calendar.refresh()
   before = @hand
-  replaced = shelf.add_call(kept_as, before.form, @calendar_day)
+  replaced = shelf.add_call(kept_as, before.form, calendar.day)
   @saved_number.set(kept_as)
   offer_undo(Offer {
     before,

@@ -1,4 +1,5 @@
 // The map of the site, with each portion of the damage in its party's color.
+import ../calendar
 import ../county/book
 import ../job
 import ../rules/damage { Damage }
@@ -87,8 +88,7 @@ view DrawingBoard(road: Road, frame: Frame, shares: List<Portion>) {
     on.pointercancel={abandon()}
   >
     <Scenery road={road} frame={frame}/>
-    if @sketch is some(area)
-        and job.form.placed_at(area).read(job.calendar_day) is :ready(sketched) {
+    if @sketch is some(area) and job.form.placed_at(area).read(calendar.day) is :ready(sketched) {
       <Portions frame={frame} shares={portions.divide(book.all, sketched)}/>
       <span class="readout">{places.in_full(road, sketched.area)}</span>
     } else {

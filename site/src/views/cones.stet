@@ -1,6 +1,6 @@
 // Whether a kept job's site has been secured.
 import icons { Icon }
-import ../job
+import ../calendar
 import ../rules/damage { Damage }
 import ../rules/kept { Kept }
 import ../rules/securing { Secured }
@@ -9,7 +9,7 @@ import ../words/english
 import ../words/places
 
 pub view Cones(kept: Kept, found: Damage?) {
-  live counts = kept.is_secured(job.calendar_day)
+  live counts = kept.is_secured(calendar.day)
 
   <section class="cones" class.counts={@counts} aria-label="Secured" tabindex="-1">
     <p role="status">
@@ -37,7 +37,7 @@ pub view Cones(kept: Kept, found: Damage?) {
     if found is some(damage) and not @counts {
       <button
         disabled={kept.is_closed}
-        on.click={shelf.change(kept.number, :mark_secured(securing.mark(damage, job.today())))}
+        on.click={shelf.change(kept.number, :mark_secured(securing.mark(damage, calendar.today())))}
       >
         <Icon name={icons.traffic_cone}/>"Mark secured"
       </button>

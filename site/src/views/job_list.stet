@@ -3,8 +3,8 @@ import fields
 import icons { Icon }
 import time { Date }
 import extra/data_table { column }
+import ../calendar
 import ../county/book
-import ../job
 import ../rules/roster { Group, Row }
 import ../shelf
 import ../words/english
@@ -48,7 +48,7 @@ fn line_for(row: Row, today: Date) -> Line {
 }
 
 pub view JobList(on.open: Int) {
-  live rows = shelf.jobs.values().map(kept => roster.row(kept, book.all, job.calendar_day))
+  live rows = shelf.jobs.values().map(kept => roster.row(kept, book.all, calendar.day))
 
   <div class="job-list">
     for number in shelf.unreadable {
@@ -67,7 +67,7 @@ pub view JobList(on.open: Int) {
 }
 
 view Listing(group: Group, rows: List<Row>, on.open: Int) {
-  live lines = rows.map(row => line_for(row, job.calendar_day))
+  live lines = rows.map(row => line_for(row, calendar.day))
   live columns = [
     column("job", "Job", sortable: false, cell_class: "wrap"),
     column("road", "Where", sortable: false, cell_class: "wrap"),

@@ -2,6 +2,7 @@
 import icons { Icon }
 import widgets/dialog
 import widgets/toasts
+import ../calendar
 import ../county/book
 import ../job
 import ../rules/kept { Kept }
@@ -28,7 +29,7 @@ pub view JobBar() {
 }
 
 view Heading(kept: Kept) {
-  live group = roster.row(kept, book.all, job.calendar_day).group
+  live group = roster.row(kept, book.all, calendar.day).group
 
   <h2>"Job {kept.number}"</h2>
   <p class="group {@group.name}">{@group.title}</p>
@@ -44,7 +45,7 @@ pub view JobButtons(number: Int, group: Group) {
     <button
       class="small"
       aria-label="Close Job {number}"
-      on.click={shelf.change(number, :close(job.today()))}
+      on.click={shelf.change(number, :close(calendar.today()))}
     >
       "Close"
     </button>
@@ -87,7 +88,10 @@ action ask_to_delete(number: Int) {
 fn what_is_lost(number: Int) -> Text? {
   kept = try shelf.newest(number)
   var sentences = List<Text>()
-  if roster.needs_securing(kept, job.today()) { sentences.push("Its site still needs securing.") }
+  if roster.needs_securing(kept, calendar.today()) {
+    sentences.push("Its site still needs securing.")
+  }
+
   told: List<Text> =
     Party.all.filter(party => kept.last_told(party) is not none).map(party => "{party.title}")
   if not told.is_empty() {

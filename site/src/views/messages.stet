@@ -1,6 +1,7 @@
 // A message for each party, ready to copy.
 import icons { Icon }
 import widgets/toasts
+import ../calendar
 import ../job
 import ../rules/damage { Damage }
 import ../rules/kept { Kept, Telling }
@@ -114,7 +115,7 @@ view ToldMark(number: Int, message: Message) {
       <button
         disabled={job.is_closed}
         aria-label="Mark told: {@party.title}"
-        on.click={shelf.change(number, :mark_told(@party, message.told_on(job.today())))}
+        on.click={shelf.change(number, :mark_told(@party, message.told_on(calendar.today())))}
       >
         "Mark told"
       </button>

@@ -1,5 +1,6 @@
 // The form that says what the damage is, and where.
 import icons { Icon }
+import ../calendar
 import ../job
 import ../rules/damage { Work }
 import ../rules/entry { Entry, Field }
@@ -114,7 +115,7 @@ view DateFound() {
         on.change={job.fill_in(Entry { ..job.form, date: value })}
       />
     </label>
-    <button on.click={job.fill_in(Entry { ..job.form, date: job.today() })}>"Today"</button>
+    <button on.click={job.fill_in(Entry { ..job.form, date: calendar.today() })}>"Today"</button>
     <Correction fields={[Field.date]}/>
   </div>
 }

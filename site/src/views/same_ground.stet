@@ -1,5 +1,6 @@
 // Names the other open jobs that share ground with the one in hand, and offers to add it to one.
 import widgets/toasts
+import ../calendar
 import ../job
 import ../rules/additions
 import ../rules/twins
@@ -16,13 +17,13 @@ pub view SameGround(on.open: Int) {
       </h2>
       <ul>
         for other in @others {
-          advice = other.form.advice(job.calendar_day)
+          advice = other.form.advice(calendar.day)
           <li>
             <p>
               "Job {other.number}, {other.form.work.title.lower_ascii()}: "
               <b class.urgent={advice is :secure(_, _)}>{hazards.headline(advice)}</b>
             </p>
-            if job.number is none and additions.can_add(other, job.form, job.calendar_day) {
+            if job.number is none and additions.can_add(other, job.form, calendar.day) {
               <button class="small" on.click={add_to(other.number)}>
                 "Add to Job {other.number}"
               </button>

@@ -1,5 +1,6 @@
 // Ways to begin: with an empty form, or with one of the example calls.
 import icons { Icon }
+import ../calendar
 import ../county/examples { Example }
 import ../job
 import ../rules/entry { Entry }
@@ -13,7 +14,7 @@ pub view Starts() {
     for example in Example.all {
       <button
         class="small example"
-        on.click={job.begin(example.entry(job.today()), "Example loaded.", is_run: true)}
+        on.click={job.begin(example.entry(calendar.today()), "Example loaded.", is_run: true)}
       >
         {example.title}
       </button>
@@ -22,6 +23,6 @@ pub view Starts() {
 }
 
 fn start_afresh() {
-  job.begin(Entry { road: job.form.road, date: job.today() }, "Form cleared.")
+  job.begin(Entry { road: job.form.road, date: calendar.today() }, "Form cleared.")
   Window.focus("field-from")
 }
