@@ -1,7 +1,6 @@
 // The job in hand, which may be one of the kept jobs. Its answer follows from its form and the
 // calendar.
 import storage
-import widgets/toasts
 import ./calendar
 import ./county/book
 import ./county/examples { Example }
@@ -10,10 +9,9 @@ import ./rules/damage { Answer, Damage, Question }
 import ./rules/entry { Entry, Problem }
 import ./rules/follow_ups
 import ./rules/kept { Kept }
-import ./rules/parts { Part }
 import ./rules/portions { Portion }
-import ./rules/turns { Turn }
 import ./shelf
+import ./undo { Addition, Swap }
 
 var opened_on = calendar.today()
 
@@ -29,6 +27,7 @@ pub live kept_job: Kept? = if @saved_number.value is some(kept_as) {
 pub live number = @kept_job?.number
 pub live deleted_number: Int? = if @kept_job is none { @saved_number.value } else { none }
 pub live is_closed = @kept_job?.is_closed else false
+pub live form_turns = @kept_job?.form_turns() else Map()
 
 // A kept job has its own notice when it can't be saved.
 live saved = storage.slot(
@@ -66,9 +65,9 @@ task copy_kept_form {
   if @kept_job is not none { @saved.set(@form) }
 }
 
-data Hand { number: Int?, form: Entry }
+pub data Hand { number: Int?, form: Entry }
 
-live hand = Hand { number: @number, form: @form }
+pub live hand = Hand { number: @number, form: @form }
 
 // Changes the job in hand: by `change` if it's kept, and otherwise to `changed`.
 fn save(take changed: Entry, change: Change) {
@@ -80,7 +79,7 @@ fn save(take changed: Entry, change: Change) {
 }
 
 // Puts `next` in hand. That changes a kept job only if it's the one that's in hand already.
-fn move_to(next: Hand) {
+pub fn take_up(next: Hand) {
   is_same_job = next.number == @number
   @saved_number.set(next.number)
   if is_same_job { return save(next.form, :fill_in(@form, next.form)) }
@@ -90,7 +89,7 @@ fn move_to(next: Hand) {
 
 pub fn fill_in(take changed: Entry) {
   // Undo is withdrawn, since it would now throw this change away too.
-  offer_undo.stop()
+  undo.withdraw()
   save(changed, :fill_in(@form, changed))
 }
 
@@ -110,59 +109,11 @@ pub fn open(kept_as: Int) {
   swap(Hand { number: kept_as, form: other.form }, "Job {kept_as} opened.", is_run: false)
 }
 
-// A slide is a run of swaps, and so is a look through the examples. One Undo takes back the run.
 fn swap(next: Hand, notice: Str, is_run: Bool) {
-  if next == @hand { return }
-  var before = @hand
-  if is_run and offer_undo.running and @last_offer is some(offer) and offer.notice == notice {
-    before = offer.before
-  }
-
-  move_to(next)
-  offer_undo(Offer { before, after: @hand, notice })
-}
-
-live form_turns = @kept_job?.form_turns() else Map()
-
-// After an addition, `replaced` is the form that the kept job had, and `form_turns` are those that
-// it was left with.
-data Offer {
-  before: Hand,
-  after: Hand,
-  notice: Text,
-  replaced: Entry? = none,
-  form_turns: Map<Part, Turn> = Map(),
-}
-
-var last_offer: Offer? = none
-
-action offer_undo(offer: Offer) {
-  restart if running
-
-  @last_offer = offer
-  if not await toasts.show_with_button(offer.notice, "Undo") { return }
-  if (offer.after.number, offer.replaced) is (some(kept_as), some(replaced)) {
-    shelf.change(kept_as, :undo_addition(replaced, offer.after.form, offer.form_turns))
-    if shelf.jobs.get(kept_as)?.form != replaced {
-      toasts.show(
-        "Job {kept_as} has just changed, so it wasn't put back.",
-        kind: :error,
-        duration: 20s,
-      )
-    }
-  }
-
-  move_to(offer.before)
-}
-
-// Undo would throw away what another tab has done to the job since, and can't change a closed one.
-task withdraw_stale_undo {
-  restart on @hand, @is_closed, @form_turns
-
-  offer = @last_offer else return
-  changes_job = offer.before.number == @number or offer.replaced is not none
-  was_set_again = offer.replaced is not none and offer.form_turns != @form_turns
-  if offer.after != @hand or was_set_again or (@is_closed and changes_job) { offer_undo.stop() }
+  before = @hand
+  if next == before { return }
+  take_up(next)
+  undo.offer_for_swap(Swap { before, after: @hand, notice }, is_run)
 }
 
 // Returns false if the browser couldn't save the job, which stays in hand either way.
@@ -174,16 +125,12 @@ pub fn keep() -> Bool {
 // Adds the unkept job in hand to a kept one, which takes its place.
 pub fn add_to(kept_as: Int) {
   calendar.refresh()
-  before = @hand
-  replaced = shelf.add_call(kept_as, before.form, calendar.day)
+  call = @form
+  before = shelf.add_call(kept_as, call, calendar.day)
   @saved_number.set(kept_as)
-  offer_undo(Offer {
-    before,
-    after: @hand,
-    notice: "Added to Job {kept_as}.",
-    replaced,
-    form_turns: @form_turns,
-  })
+  undo.offer_for_addition(
+    Addition { call, number: kept_as, before, after: @form, form_turns: @form_turns }
+  )
 }
 
 // An answer that's pressed again keeps its ground. It's still saved, since it's now later than any
@@ -192,7 +139,7 @@ pub fn answer(question: Question, given: Answer) {
   var answered = @form
   if @answers.get(question) != given {
     answered.answer(question, given)
-    offer_undo.stop()
+    undo.withdraw()
   }
 
   reply = answered.replies.last_where(reply => (reply.question, reply.answer) == (question, given))

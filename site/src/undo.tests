@@ -1,4 +1,6 @@
 import test_tabs { BrowserTab, css, open_tab, wait }
+import ./county/book
+import ./county/examples { Example }
 import ./driving
 
 with test_tabs
