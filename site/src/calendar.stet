@@ -7,7 +7,7 @@ pub fn today() -> Date { time.date(Clock.now() + 1m * Window.utc_offset_minutes(
 pub var day = today()
 
 // Midnight may have passed since the last refresh, and a form with the new date would be refused
-// until the next. So whatever puts a form in hand calls this too.
+// until the next. So this is also called when the job in hand changes.
 pub fn refresh() { @day = today() }
 
 task refresh_each_minute {

@@ -4,6 +4,7 @@ import storage
 import ./calendar
 import ./county/book
 import ./county/examples { Example }
+import ./rules/answering
 import ./rules/changes { Change }
 import ./rules/damage { Answer, Damage, Question }
 import ./rules/entry { Entry, Problem }
@@ -29,15 +30,16 @@ pub live deleted_number: Int? = if @kept_job is none { @saved_number.value } els
 pub live is_closed = @kept_job?.is_closed else false
 pub live form_turns = @kept_job?.form_turns() else Map()
 
-// A kept job has its own notice when it can't be saved.
-live saved = storage.slot(
+// This is an unkept job's form, or a copy of a kept one's, which stays in hand if that job is
+// deleted. A kept job has its own notice when it can't be saved.
+live own_form = storage.slot(
   "job",
   Example.town_line.entry(@opened_on),
   area: :session,
   shows_notice: @kept_job is none,
 )
 
-pub live form = @kept_job?.form else @saved.value
+pub live form = @kept_job?.form else @own_form.value
 
 live reading = @form.read(calendar.day)
 pub live found: Damage? = if @reading is :ready(ready) { ready } else { none }
@@ -58,39 +60,51 @@ pub live shares: List<Portion> = if @found is some(found) {
   []
 }
 
-// If a kept job is deleted while it's in hand, its form stays there, unkept.
 task copy_kept_form {
   restart on @form
 
-  if @kept_job is not none { @saved.set(@form) }
+  if @kept_job is not none { @own_form.set(@form) }
 }
 
 pub data Hand { number: Int?, form: Entry }
 
 pub live hand = Hand { number: @number, form: @form }
 
-// Changes the job in hand: by `change` if it's kept, and otherwise to `changed`.
-fn save(take changed: Entry, change: Change) {
+// Every edit and swap ends here, with the form that it leaves in hand.
+fn hold(changed: Entry) {
   calendar.refresh()
-  if @number is some(kept_as) { shelf.change(kept_as, change) }
 
   // A kept job may have just turned out to be deleted.
-  if @number is none { @saved.set(changed) }
+  if @kept_job is none { @own_form.set(changed) }
+}
+
+fn save(change: Change) {
+  changed = changes.form_after(@form, change)
+  if @number is some(kept_as) { shelf.change(kept_as, change) }
+  hold(changed)
+}
+
+pub fn fill_in(changed: Entry) {
+  // Undo is withdrawn, since it would now throw this change away too.
+  undo.withdraw()
+  save(:fill_in(@form, changed))
+}
+
+// An answer that's pressed again is still saved, since it's now later than any other that's waiting
+// in another tab.
+pub fn answer(question: Question, given: Answer) {
+  if @answers.get(question) != given { undo.withdraw() }
+  save(:answer(answering.reply_to(@form, question, given)))
 }
 
 // Puts `next` in hand. That changes a kept job only if it's the one that's in hand already.
 pub fn take_up(next: Hand) {
-  is_same_job = next.number == @number
-  @saved_number.set(next.number)
-  if is_same_job { return save(next.form, :fill_in(@form, next.form)) }
-  calendar.refresh()
-  @saved.set(next.form)
-}
+  if @number is some(kept_as) and next.number == kept_as {
+    shelf.change(kept_as, :fill_in(@form, next.form))
+  }
 
-pub fn fill_in(take changed: Entry) {
-  // Undo is withdrawn, since it would now throw this change away too.
-  undo.withdraw()
-  save(changed, :fill_in(@form, changed))
+  @saved_number.set(next.number)
+  hold(next.form)
 }
 
 // Replaces several fields at once, with a chance to get them back.
@@ -124,25 +138,16 @@ pub fn keep() -> Bool {
 
 // Adds the unkept job in hand to a kept one, which takes its place.
 pub fn add_to(kept_as: Int) {
+  // Both forms are read before anything is added, so this can't wait for the change.
   calendar.refresh()
   call = @form
   before = shelf.add_call(kept_as, call, calendar.day)
   @saved_number.set(kept_as)
-  undo.offer_for_addition(
-    Addition { call, number: kept_as, before, after: @form, form_turns: @form_turns }
-  )
-}
-
-// An answer that's pressed again keeps its ground. It's still saved, since it's now later than any
-// other that's waiting in another tab.
-pub fn answer(question: Question, given: Answer) {
-  var answered = @form
-  if @answers.get(question) != given {
-    answered.answer(question, given)
-    undo.withdraw()
-  }
-
-  reply = answered.replies.last_where(reply => (reply.question, reply.answer) == (question, given))
-    else panic("it was just answered")
-  save(answered, :answer(reply))
+  undo.offer_for_addition(Addition {
+    call,
+    number: kept_as,
+    before,
+    after: @form,
+    form_turns: @form_turns,
+  })
 }

@@ -74,9 +74,7 @@ test "a call can't be added to a closed job, or across roads, kinds or an unread
 }
 
 fn answered(form: Entry, question: Question, given: Answer?) -> Entry {
-  var changed = form
-  if given is some(answer) { changed.answer(question, answer) }
-  changed
+  if given is some(answer) { fixtures.answered(form, question, answer) } else { form }
 }
 
 // How the second call lies against the first, which is at MP 1 to 2.

@@ -1,5 +1,6 @@
 import ../county/book
 import ../county/examples { Example }
+import ./answering
 import ./fixtures { date }
 
 fn ditch() -> Kept {
@@ -7,9 +8,7 @@ fn ditch() -> Kept {
 }
 
 fn about_water(given: Answer) -> Change {
-  var form = ditch().form
-  form.answer(:hazard(:water), given)
-  :answer(form.replies[0])
+  :answer(answering.reply_to(ditch().form, :hazard(:water), given))
 }
 
 // Each tab in turn saves one change.

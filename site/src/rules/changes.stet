@@ -1,6 +1,7 @@
 // Everything that can be done to a kept job. A change is made to the job as it was last saved,
 // which may be newer than the one that was on the screen.
 import time { Date }
+import ./answering
 import ./entry { Entry }
 import ./kept { Kept, Telling }
 import ./parties { Party }
@@ -73,12 +74,7 @@ pub fn apply(edit job: Kept, change: Change, records: [Record]) {
 
   if job.is_closed and change != :reopen { return }
   match change {
-    // Just what was edited is taken over, so that a tab that's behind undoes nothing of another's.
-    :fill_in(before, after) => job.form = parts.copied(parts.edited(before, after), after, job.form)
-    :answer(reply) => if job.form.replies.filter(other => other.question == reply.question)
-        != [reply] {
-      replies.note(edit job.form.replies, reply)
-    }
+    :fill_in(_, _) | :answer(_) => job.form = form_after(job.form, change)
     // Merging would let an old answer replace a danger that another tab has reported since.
     :undo_addition(before, after, form_turns) => if job.form == after
         and job.form_turns() == form_turns {
@@ -94,5 +90,15 @@ pub fn apply(edit job: Kept, change: Change, records: [Record]) {
     }
     :close(today) => job.is_closed = roster.row(job, records, today).group == :waiting
     :reopen => job.is_closed = false
+  }
+}
+
+// What filling in fields or answering a question does to a form, whether or not its job is kept.
+pub fn form_after(form: Entry, change: Change) -> Entry {
+  match change {
+    // Just what was edited is taken over, so that a tab that's behind undoes nothing of another's.
+    :fill_in(before, after) => parts.copied(parts.edited(before, after), after, form)
+    :answer(reply) => answering.with_reply(form, reply)
+    else => form
   }
 }

@@ -15,7 +15,7 @@ fn edited(form: Entry, which: Int) -> Entry {
     5 => changed.first_offset = "3"
     6 => changed.second_offset = "40"
     7 => changed.date = none
-    else => changed.answer(:hazard(:water), :yes)
+    else => changed = fixtures.answered(form, :hazard(:water), :yes)
   }
 
   changed

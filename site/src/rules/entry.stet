@@ -164,21 +164,6 @@ pub fn Entry.answers(self) -> Map<Question, Answer> {
   replies.still_holding(@replies, @road, @work, @area())
 }
 
-pub fn Entry.answer(edit self, question: Question, given: Answer) {
-  claim self == Entry { ..old self, replies: @replies }
-  claim @answers().get(question) == given
-
-  // It's about this damage alone.
-  claim every reply in @replies {
-    if reply.question == question {
-      (reply.answer, reply.road, reply.work, reply.area) == (given, @road, @work, @area())
-    }
-  }
-
-  reply = Reply { question, answer: given, road: @road, work: @work, area: @area() }
-  replies.note(edit @replies, reply)
-}
-
 pub fn Entry.area(self) -> Area? {
   // The claims about answers lean on this, even while the date is wrong.
   claim every today: Date {

@@ -77,7 +77,9 @@ test "sliding keeps a spot a spot, and leaves mileposts that can't be read alone
 // The form, with the same answer given about each of a ditch's hazards.
 fn answered(answer: Answer, form: Entry = filled) -> Entry {
   var entry = form
-  for hazard in safety.hazards_of(:ditch) { entry.answer(:hazard(hazard), answer) }
+  for hazard in safety.hazards_of(:ditch) {
+    entry = fixtures.answered(entry, :hazard(hazard), answer)
+  }
 
   entry
 }

@@ -1,5 +1,7 @@
 import time { Date }
-import ./damage { Damage, Work }
+import ./answering
+import ./damage { Answer, Damage, Question, Work }
+import ./entry { Entry }
 import ./ground { Area, Side, Span }
 import ./parties { Party }
 import ./records { Kind, Record }
@@ -12,6 +14,10 @@ pub fn date(text: Str) -> Date { Date.parse(text) else panic("not a date") }
 
 pub fn damage_at(where_it_is: Area, work: Work = :ditch, day: Str = "2027-01-08") -> Damage {
   Damage { road: :mill_creek, area: where_it_is, work, date: date(day) }
+}
+
+pub fn answered(form: Entry, question: Question, given: Answer) -> Entry {
+  answering.with_reply(form, answering.reply_to(form, question, given))
 }
 
 // The record reaches 33 feet from the centerline.

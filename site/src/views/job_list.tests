@@ -284,7 +284,7 @@ test "clicking and typing at random in a kept job, with a second tab open, break
 // Job 1 is in the wires.
 fn oak_job(number: Int) -> Text {
   var form = Example.oak.entry(fixtures.date("2027-03-01"))
-  if number == 1 { form.answer(:hazard(:wires), :yes) }
+  if number == 1 { form = fixtures.answered(form, :hazard(:wires), :yes) }
   json.encode(Kept { number, form })
 }
 
