@@ -64,16 +64,21 @@ pub fn keep(form: Entry) -> Int? {
   job.number
 }
 
-pub fn change(number: Int, made: Change) {
+pub fn change(number: Int, asked: Change) {
   claim before Storage.set(_, key, text) { key == key_of(number) and text is not none }
 
-  (some(saved), some(job)) = (last_saved(number), newest(number)) else return read_all()
+  // Nothing is saved to a closed job but what it allows.
+  claim before Storage.set(_, _, _) {
+    any newest(which) returned some(job) { which == number and changes.is_allowed(job, asked) }
+  }
 
-  // A tab that's behind may still show a closed job as open. A danger reported there reopens it.
-  reopens = made == :reopen or (made is :answer(reply) and reply.is_warning())
-  if job.is_closed and not reopens { return read_all() }
-  @unsaved.get_or_insert(number, []).push(Made { change: made, turn: saved.next_turn() })
+  (some(saved), some(job)) = (last_saved(number), newest(number)) else return read_all()
+  if not changes.is_allowed(job, asked) { return read_all() }
+  @unsaved.get_or_insert(number, []).push(Made { change: asked, turn: saved.next_turn() })
   save(number)
+
+  // Only now is it known whether the change has to wait. One that's saved at once must have no time
+  // on it, so that it beats those that are waiting in other tabs even if the clock was set back.
   if edit @unsaved.get(number) is some(waiting) {
     waiting[waiting.size - 1].turn.waiting_since = Clock.now()
   }

@@ -35,9 +35,8 @@ pub fn laid_over(saved: Kept, backlog: [Made], records: [Record]) -> Kept {
 
   var job = saved
   for made in backlog {
-    // The job was open when this was made, though another tab may have closed it since.
-    if made.change is not :close(_) { job.is_closed = false }
-    change = what_is_left(made, saved) else continue
+    // A change that later ones have overtaken still leaves the job open, as any other would.
+    change = what_is_left(made, saved) else Change.reopen
     changes.apply(edit job, change, records)
     for part in parts_set_by(change) { job.turns[part] = made.turn }
   }

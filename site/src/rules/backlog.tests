@@ -25,3 +25,14 @@ test "of two answers that have waited since the same instant, the graver stands"
   job = after_saving([first, second].map(at => Made { change: about_water(rising[at]), turn }))
   expect job.form.answers().get(:hazard(:water)) == rising[max(first, second)]
 }
+
+test "a waiting answer that a later one has overtaken still reopens a job that was closed" {
+  later = Made { change: about_water(:no), turn: Turn { round: 2 } }
+  closed = Kept { ..after_saving([later]), is_closed: true }
+  overtaken = Made {
+    change: about_water(:yes),
+    turn: Turn { round: 1, waiting_since: Clock.now() },
+  }
+
+  expect laid_over(closed, [overtaken], book.all) == Kept { ..closed, is_closed: false }
+}

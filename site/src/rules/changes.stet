@@ -1,5 +1,6 @@
-// Everything that can be done to a kept job. A change is made to the job as it was last saved,
-// which may be newer than the one that was on the screen.
+// The changes to a kept job that can wait to be saved, and what closing it protects it from. A
+// change is made to the job as it was last saved, which may be newer than the one on the screen.
+// Adding a call (additions.stet) and deleting (shelf.stet) never wait, so they aren't here.
 import time { Date }
 import ./answering
 import ./entry { Entry }
@@ -23,17 +24,32 @@ pub type Change =
   | close(today: Date)
   | reopen
 
+// Closing protects a job from the changes that are asked for afterward. This is asked just once, at
+// that moment. A change that was allowed stays so, even if another tab closes the job while it
+// waits to be saved, and `apply` then reopens the job.
+pub fn is_allowed(job: Kept, change: Change) -> Bool {
+  // A closed job can only be reopened. A tab that's behind may still show it as open, though, and a
+  // danger or a doubt that's reported there mustn't be lost.
+  claim result
+    == (not job.is_closed
+      or change == :reopen
+      or (change is :answer(reply) and reply.question is :hazard(_) and reply.answer != :no))
+
+  not job.is_closed or change == :reopen or (change is :answer(reply) and reply.is_warning())
+}
+
+// Makes a change that was allowed.
 pub fn apply(edit job: Kept, change: Change, records: [Record]) {
   claim job.number == old job.number
 
-  // A closed job can only be reopened, and only a waiting one can be closed.
-  claim if old job.is_closed {
-    identical(job, Kept { ..old job, is_closed: change != :reopen })
-  }
+  // Only a waiting job can be closed, and every other change leaves the job open.
+  claim job.is_closed
+    == (change is :close(today)
+      and (old job.is_closed or roster.row(old job, records, today).group == :waiting))
 
-  claim if not old job.is_closed {
-    job.is_closed
-      == (change is :close(today) and roster.row(old job, records, today).group == :waiting)
+  // Closing and reopening change nothing else. So a job that stays closed is just as it was.
+  claim if change is :close(_) | :reopen {
+    identical(job, Kept { ..old job, is_closed: job.is_closed })
   }
 
   // No edit erases a mark, and no mark changes the form or another mark.
@@ -52,27 +68,26 @@ pub fn apply(edit job: Kept, change: Change, records: [Record]) {
       or change is :undo_addition(_, _, _)
   }
 
-  // On an open job, each change takes effect.
-  claim if not old job.is_closed {
-    match change {
-      :fill_in(before, after) => old job.form != before
-        or job.form == Entry { ..after, replies: before.replies }
-      :answer(reply) => job.form.replies.has(reply)
-        and job.form == Entry { ..old job.form, replies: job.form.replies }
-      :undo_addition(before, after, form_turns) => job.form
-        == if old job.form == after and (old job).form_turns() == form_turns {
-          before
-        } else {
-          old job.form
-        }
-      :mark_secured(mark) => job.secured == mark
-      :take_back_secured => job.secured is none
-      :mark_told(party, mark) => job.last_mark(party)?.words == mark.words
-      else => true
-    }
+  // Each change takes effect.
+  claim match change {
+    :fill_in(before, after) => old job.form != before
+      or job.form == Entry { ..after, replies: before.replies }
+    :answer(reply) => job.form.replies.has(reply)
+      and job.form == Entry { ..old job.form, replies: job.form.replies }
+    :undo_addition(before, after, form_turns) => job.form
+      == if old job.form == after and (old job).form_turns() == form_turns {
+        before
+      } else {
+        old job.form
+      }
+    :mark_secured(mark) => job.secured == mark
+    :take_back_secured => job.secured is none
+    :mark_told(party, mark) => job.last_mark(party)?.words == mark.words
+    else => true
   }
 
-  if job.is_closed and change != :reopen { return }
+  job.is_closed =
+    change is :close(today) and (job.is_closed or roster.row(job, records, today).group == :waiting)
   match change {
     :fill_in(_, _) | :answer(_) => job.form = form_after(job.form, change)
     // Merging would let an old answer replace a danger that another tab has reported since.
@@ -88,8 +103,7 @@ pub fn apply(edit job: Kept, change: Change, records: [Record]) {
     :take_back_told(party, mark) => if job.last_mark(party) == mark {
       _ = job.told.get_or_insert(party, []).pop()
     }
-    :close(today) => job.is_closed = roster.row(job, records, today).group == :waiting
-    :reopen => job.is_closed = false
+    :close(_) | :reopen => {}
   }
 }
 

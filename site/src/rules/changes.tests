@@ -1,5 +1,6 @@
 import ../county/book
 import ../county/examples { Example }
+import ./damage { Question }
 import ./fixtures { date }
 import ./ground { Span }
 
@@ -44,4 +45,23 @@ test "a mark that two tabs both make, or both take back, is made or taken back o
   for mark in [earlier, later, later] { apply(edit job, :mark_told(:town, mark), book.all) }
   for _ in 0..2 { apply(edit job, :take_back_told(:town, later), book.all) }
   expect job.last_told(:town) == earlier
+}
+
+test "a closed job allows only reopening, and a danger or a doubt" {
+  form = Example.town_line.entry(date("2027-03-01"))
+  closed = Kept { number: 1, form, is_closed: true }
+  (water, driveway) = (Question.hazard(:water), Question.driveway(:okafor))
+  allowed: List<Change> = [
+    :reopen,
+    :answer(answering.reply_to(form, water, :yes)),
+    :answer(answering.reply_to(form, water, :unsure)),
+  ]
+  refused: List<Change> = [
+    :answer(answering.reply_to(form, water, :no)),
+    :answer(answering.reply_to(form, driveway, :yes)),
+    :fill_in(form, edited(form, 0)),
+    :take_back_secured,
+    :close(date("2027-03-01")),
+  ]
+  expect (allowed + refused).filter(change => is_allowed(closed, change)) == allowed
 }
