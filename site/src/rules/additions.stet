@@ -181,9 +181,7 @@ fn with_answers_of(call: Entry, stretched: Entry) -> Entry {
 }
 
 // Whether the second call's answer takes the place of the kept job's. Both hold for the new ground.
-table replaces(question: Question, second: Answer, own: Answer?) -> Bool {
-  _          | _       | none                       => true
-  :hazard(_) | :yes    | some(:no) or some(:unsure) => true
-  :hazard(_) | :unsure | some(:no)                  => true
-  _          | _       | _                          => false
+fn replaces(question: Question, second: Answer, own: Answer?) -> Bool {
+  first = own else return true
+  question is :hazard(_) and second.is_graver_than(first)
 }

@@ -1,7 +1,6 @@
 // A tab's unsaved changes, laid over the job as it was last saved. Other tabs may have saved later
 // changes meanwhile, and those stay.
 import ./changes { Change }
-import ./damage { Answer }
 import ./kept { Kept }
 import ./parts { Part }
 import ./records { Record }
@@ -92,14 +91,8 @@ fn gives_way(reply: Reply, turn: Turn, saved: Kept) -> Bool {
   (saved.turns.get(:answer(question)) == turn
       or saved.was_set_after(:added_warning(question), turn))
     and saved.form.replies.any(
-      other => other.question == question and gravity(other.answer) > gravity(reply.answer)
+      other => other.question == question and other.answer.is_graver_than(reply.answer)
     )
-}
-
-table gravity(answer: Answer) -> Int {
-  :no     => 0
-  :unsure => 1
-  :yes    => 2
 }
 
 fn parts_set_by(change: Change) -> List<Part> {

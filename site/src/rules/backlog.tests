@@ -1,6 +1,7 @@
 import ../county/book
 import ../county/examples { Example }
 import ./answering
+import ./damage { Answer }
 import ./fixtures { date }
 
 fn ditch() -> Kept {

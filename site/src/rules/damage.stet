@@ -19,6 +19,18 @@ pub type Question = hazard(Hazard) | driveway(Party)
 
 pub type Answer = yes | no | unsure
 
+pub fn Answer.is_graver_than(self, other: Answer) -> Bool {
+  claim result == (self != other and (self == :yes or other == :no))
+
+  gravity(self) > gravity(other)
+}
+
+table gravity(answer: Answer) -> Int {
+  :no     => 0
+  :unsure => 1
+  :yes    => 2
+}
+
 pub data Damage {
   road: Road,
   area: Area,
