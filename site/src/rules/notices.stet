@@ -5,31 +5,44 @@ import ./parties { Party }
 import ./portions { Portion }
 import ./records { Record }
 import ./ruling { Ruling }
+import ./safety
 
-// The lists hold positions in the list of portions. A call-out asks for the wires to be made safe,
-// and a wire check asks whether there are any.
+// Only the co-op's notice can be about wires. It then still lists any portions of its own.
+pub type Purpose =
+  | portions
+  | call_out    // to come and make the wires safe
+  | wire_check  // to come and see whether there are any
+
+// The lists hold positions in the list of portions.
 pub data Notice {
   key party: Party,
   assigned: List<Int>,
   disputed: List<Int>,
-  is_call_out: Bool = false,
-  is_wire_check: Bool = false,
+  purpose: Purpose = :portions,
 }
 
-pub fn for_damage(damage: Damage, shares: [Portion]) -> List<Notice> {
+// `is_coop_told` says that the co-op has been told of this job, and hasn't been stood down.
+pub fn for_damage(damage: Damage, shares: [Portion], is_coop_told: Bool = false) -> List<Notice> {
   claim never panics
   claim terminates
 
-  // Reported wires call out the co-op, first, whoever holds the ground. Nobody else is called out.
+  // Reported wires call out the co-op, first, whoever holds the ground. If they're in doubt, and it
+  // would otherwise be stood down, it's asked first to check them. Nobody else is sent to wires.
   spec is_in_wires = damage.answer(:hazard(:wires)) == :yes
+  spec needs_check = is_coop_told
+    and safety.doubts_wires(damage)
+    and every usual in for_portions(shares) { usual.party != :electric }
   claim if is_in_wires {
     result.first()?.party == Party.electric
+  } else if needs_check {
+    result.first()?.party == Party.electric and result[1..] == for_portions(shares)
   } else {
     result == for_portions(shares)
   }
 
   claim every notice in result {
-    notice.is_call_out == (is_in_wires and notice.party == :electric)
+    (notice.purpose == :call_out) == (is_in_wires and notice.party == :electric)
+      and (notice.purpose == :wire_check) == (needs_check and notice.party == :electric)
   }
 
   claim has_one_for_each_party(result)
@@ -40,15 +53,22 @@ pub fn for_damage(damage: Damage, shares: [Portion]) -> List<Notice> {
   }
 
   claim every notice in result {
-    (notice.is_call_out and notice.is_empty())
+    (notice.purpose != :portions and notice.is_empty())
       or any usual in for_portions(shares) { is_about_the_same(notice, usual) }
   }
 
   by_ground = for_portions(shares)
-  if damage.answer(:hazard(:wires)) != :yes { return by_ground }
-  to_coop = by_ground.first_where(notice => notice.party == :electric)
-    else Notice { party: :electric, assigned: [], disputed: [] }
-  [Notice { ..to_coop, is_call_out: true }] + by_ground.filter(notice => notice.party != :electric)
+  own = by_ground.first_where(notice => notice.party == :electric)
+  purpose: Purpose = if damage.answer(:hazard(:wires)) == :yes {
+    :call_out
+  } else if is_coop_told and own is none and safety.doubts_wires(damage) {
+    :wire_check
+  } else {
+    return by_ground
+  }
+
+  to_coop = own else Notice { party: :electric, assigned: [], disputed: [] }
+  [Notice { ..to_coop, purpose }] + by_ground.filter(notice => notice.party != :electric)
 }
 
 spec fn has_one_for_each_party(notices: [Notice]) -> Bool {
@@ -106,7 +126,7 @@ fn for_portions(shares: [Portion]) -> List<Notice> {
       and rises(notice.disputed)
   }
 
-  claim every notice in result { not notice.is_call_out }
+  claim every notice in result { notice.purpose == :portions }
 
   Party.all.map(party => notice_to(party, shares)).filter(notice => not notice.is_empty())
 }
@@ -138,7 +158,7 @@ pub proof fn nobody_is_left_out(records: [Record], damage: Damage, foot: Foot, r
 fn Notice.is_empty(self) -> Bool { @assigned.is_empty() and @disputed.is_empty() }
 
 fn notice_to(party: Party, shares: [Portion]) -> Notice {
-  claim result.party == party and not result.is_call_out
+  claim result.party == party and result.purpose == :portions
   claim every at: Int {
     result.assigned.has(at)
       == (0 <= at < shares.size and shares[at].ruling.verdict == :assigned(party))

@@ -62,6 +62,11 @@ pub fn of_kept(job: Kept, found: Damage, shares: [Portion]) -> List<Message> {
   }
 
   due = notices_due(job, found, shares)
+  prove if job.last_told(:electric) is not none
+      and (found.answer(:hazard(:wires)) == :yes or safety.doubts_wires(found)) {
+    any notice in due { notice.party == :electric }
+  }
+
   marked(job, found, shares, due) + stand_downs(job, found, due)
 }
 
@@ -72,16 +77,14 @@ fn notices_due(job: Kept, found: Damage, shares: [Portion]) -> List<Notice> {
       and job.last_mark(:electric) is some(mark)
       and not mark.is_stand_down
       and every notice in usual { notice.party != :electric } {
-    result.first()?.party == Party.electric and result[0].is_wire_check and result[1..] == usual
+    result.first()?.party == Party.electric
+      and result[0].purpose == :wire_check
+      and result[1..] == usual
   } else {
     result == usual
   }
 
-  due = notices.for_damage(found, shares)
-  would_stand_down =
-    job.last_told(:electric) is not none and due.all(notice => notice.party != :electric)
-  if not (would_stand_down and safety.doubts_wires(found)) { return due }
-  [Notice { party: :electric, assigned: [], disputed: [], is_wire_check: true }] + due
+  notices.for_damage(found, shares, is_coop_told: job.last_told(:electric) is not none)
 }
 
 fn marked(job: Kept, found: Damage, shares: [Portion], due: [Notice]) -> List<Message> {

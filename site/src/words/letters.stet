@@ -15,7 +15,7 @@ import ./reasons
 pub fn write(notice: Notice, found: Damage, shares: [Portion], number: Int? = none) -> Text {
   paragraphs = [
     warning(found),
-    if is_about_wires(notice) { "" } else { wire_warning(found) },
+    if notice.purpose == :portions { wire_warning(found) } else { "" },
     opening(notice, found),
     listing("By the county's records, this is your job:", notice.assigned, found, shares),
     listing(
@@ -39,8 +39,6 @@ pub fn stand_down(party: Party, road: Road, along: Span, found: Damage, number: 
     closing(number),
   ])
 }
-
-fn is_about_wires(notice: Notice) -> Bool { notice.is_call_out or notice.is_wire_check }
 
 fn joined(paragraphs: [Text]) -> Text {
   paragraphs.filter(paragraph => not paragraph.is_empty()).join("\n\n")
@@ -75,7 +73,7 @@ fn opening(notice: Notice, found: Damage) -> Text {
   var place = "{found.road.title} at {places.along(found.area.along)}"
 
   // The line crew needs the whole damage, though little or none of it may be theirs to clear.
-  if is_about_wires(notice) { place.add(", {places.across(found.road, found.area)}") }
+  if notice.purpose != :portions { place.add(", {places.across(found.road, found.area)}") }
   "{notice.party.contact}: on {english.date(found.date)}, a county crew found a {what} on {place}."
 }
 
@@ -95,16 +93,14 @@ fn request(notice: Notice) -> Text {
   }
 
   var sentences = List<Text>()
-  if notice.is_call_out {
-    sentences.push(
+  match notice.purpose {
+    :call_out => sentences.push(
       "Please come now and make the wires safe, and call {Party.county.phone} once they're dead."
     )
-  } else if notice.is_wire_check {
-    sentences.push(
+    :wire_check => sentences.push(
       "Wires aren't ruled out. Please come and check, and call {Party.county.phone} with what you find."
     )
-  } else if not notice.assigned.is_empty() {
-    sentences.push(call_to_work(notice.party))
+    :portions => if not notice.assigned.is_empty() { sentences.push(call_to_work(notice.party)) }
   }
 
   if not notice.disputed.is_empty() {
