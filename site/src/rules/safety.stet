@@ -47,6 +47,15 @@ pub fn hazards_to_check(damage: Damage) -> List<Hazard> {
   Hazard.all.filter(hazard => usual.has(hazard) or damage.answers.has(:hazard(hazard)))
 }
 
+// The hazards that are answered "yes", with wires first.
+pub fn reported(answers: Map<Question, Answer>) -> List<Hazard> {
+  claim every hazard: Hazard {
+    result.has(hazard) == (answers.get(:hazard(hazard)) == Answer.yes)
+  }
+
+  Hazard.all.filter(hazard => answers.get(:hazard(hazard)) == Answer.yes)
+}
+
 // Whether the question about wires is asked, and shows "Not sure".
 pub fn doubts_wires(damage: Damage) -> Bool {
   claim result
@@ -95,7 +104,7 @@ pub fn advise(damage: Damage) -> Advice {
 
   prove damage.area.has(nearest) and is_on_roadway == (nearest.offset() < damage.road.shoulder)
 
-  hazards = Hazard.all.filter(hazard => damage.answer(:hazard(hazard)) == :yes)
+  hazards = reported(damage.answers)
   if is_on_roadway or not hazards.is_empty() { return :secure(is_on_roadway, hazards) }
 
   unchecked = hazards_to_check(damage).filter(hazard => damage.answer(:hazard(hazard)) != :no)
@@ -117,7 +126,7 @@ pub fn advise_so_far(is_on_roadway: Bool, answers: Map<Question, Answer>) -> Adv
     }
   }
 
-  hazards = Hazard.all.filter(hazard => answers.get(:hazard(hazard)) == Answer.yes)
+  hazards = reported(answers)
   if is_on_roadway or not hazards.is_empty() { return :secure(is_on_roadway, hazards) }
   :secure_until_checked(Hazard.all.filter(hazard => answers.get(:hazard(hazard)) == Answer.unsure))
 }

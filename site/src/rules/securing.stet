@@ -3,6 +3,7 @@ import time { Date }
 import ./damage { Damage, Hazard }
 import ./ground { Area, Foot }
 import ./roads { Road }
+import ./safety
 
 // `hazards` has those that were answered "yes" at the time.
 pub data Secured { day: Date, road: Road, area: Area, hazards: List<Hazard> }
@@ -15,7 +16,7 @@ pub fn mark(damage: Damage, day: Date) -> Secured {
 
   claim result.covers(damage)
 
-  Secured { day, road: damage.road, area: damage.area, hazards: reported(damage) }
+  Secured { day, road: damage.road, area: damage.area, hazards: safety.reported(damage.answers) }
 }
 
 pub fn Secured.covers(self, damage: Damage) -> Bool {
@@ -26,13 +27,9 @@ pub fn Secured.covers(self, damage: Damage) -> Bool {
         @hazards.has(hazard) or damage.answer(:hazard(hazard)) != :yes
       })
 
-  @takes_in(damage) and reported(damage).all(hazard => @hazards.has(hazard))
+  @takes_in(damage) and safety.reported(damage.answers).all(hazard => @hazards.has(hazard))
 }
 
 pub fn Secured.takes_in(self, damage: Damage) -> Bool {
   @road == damage.road and @area.contains(damage.area)
-}
-
-fn reported(damage: Damage) -> List<Hazard> {
-  Hazard.all.filter(hazard => damage.answer(:hazard(hazard)) == :yes)
 }
