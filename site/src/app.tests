@@ -112,12 +112,15 @@ test "the answer says which date it's for, even while that is being retyped" {
   expect responsible(tab) == []
 }
 
-test "both screens fit a phone, even with damage along the whole road" {
+test "all three screens fit a phone, even with damage along the whole road" {
   tab = open_tab("/")
   tab.resize(360, 740)
   place(tab, "0", "3.6")
   tab.click("both sides")
   expect not tab.overflows_horizontally(css("html"))
+  tab.click("Keep this job")
+  driving.show_jobs(tab)
+  expect tab.is_visible("Open Job 1") and not tab.overflows_horizontally(css("html"))
   tab.click("Record book")
   expect not tab.overflows_horizontally(css("html"))
 }

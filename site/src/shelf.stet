@@ -6,7 +6,7 @@ import storage
 import time { Date }
 import ./county/book
 import ./rules/additions
-import ./rules/backlog { Made }
+import ./rules/backlog { Pending }
 import ./rules/changes { Change }
 import ./rules/entry { Entry }
 import ./rules/kept { Kept }
@@ -20,7 +20,7 @@ const area = page.StorageArea.unsent
 const deleted = "deleted"
 
 // The changes that the browser wouldn't save. They show in this tab, and are tried again.
-pub var unsaved = Map<Int, List<Made>>()
+pub var unsaved = Map<Int, List<Pending>>()
 
 pub var jobs = Map<Int, Kept>()
 
@@ -74,7 +74,7 @@ pub fn change(number: Int, asked: Change) {
 
   (some(saved), some(job)) = (last_saved(number), newest(number)) else return read_all()
   if not changes.is_allowed(job, asked) { return read_all() }
-  @unsaved.get_or_insert(number, []).push(Made { change: asked, turn: saved.next_turn() })
+  @unsaved.get_or_insert(number, []).push(Pending { change: asked, turn: saved.next_turn() })
   save(number)
 
   // Only now is it known whether the change has to wait. One that's saved at once must have no time

@@ -8,21 +8,21 @@ with test_tabs
 // Every control that replaces several fields at once.
 type Shortcut = new_job | example | record | slider | map
 
-// Each turn puts the damage somewhere else.
-fn use(tab: BrowserTab, shortcut: Shortcut, turn: Int) {
+// Each `place` puts the damage somewhere else.
+fn use(tab: BrowserTab, shortcut: Shortcut, place: Int) {
   match shortcut {
     :new_job => tab.click("New job")
-    :example => tab.click(Example.all[turn].title)
+    :example => tab.click(Example.all[place].title)
     :record => {
-      record = book.all[turn]
+      record = book.all[place]
       tab.click("Record book")
       tab.click("Try {record.id}, {record.title}")
     }
-    :slider => for step in 0..3 { tab.type("Slide along the road", "{turn * 100 + step}") }
+    :slider => for step in 0..3 { tab.type("Slide along the road", "{place * 100 + step}") }
     :map => {
       tab.point_at(css(".map"), 100.0, 100.0)
       tab.pointer_down()
-      tab.point_at(css(".map"), 200.0, F64(turn) * 20.0)
+      tab.point_at(css(".map"), 200.0, F64(place) * 20.0)
       tab.pointer_up()
     }
   }

@@ -7,7 +7,7 @@ import ../rules/ground { Area, Foot }
 import ../rules/mileposts
 import ../rules/portions { Portion }
 import ../rules/roads { Road }
-import ../views/marks { Pin, tint }
+import ../views/pins as marks { Pin, tint }
 import ../words/places
 import ./frames { Frame }
 import ./locator { Locator }

@@ -7,60 +7,65 @@ import ./records { Record }
 import ./replies { Reply }
 import ./turns { Turn }
 
-pub data Made { change: Change, turn: Turn }
+// A change that hasn't been saved yet, and its place in the order of the job's changes.
+pub data Pending { change: Change, turn: Turn }
 
-pub fn laid_over(saved: Kept, backlog: [Made], records: [Record]) -> Kept {
+pub fn laid_over(saved: Kept, backlog: [Pending], records: [Record]) -> Kept {
   // A yes that's waiting shows, whatever other tabs have done but answer that question later.
-  claim every at, made in backlog {
-    if made.change is :answer(reply) and is_last_yes(reply, made.turn, backlog[at + 1..], saved) {
+  claim every at, pending in backlog {
+    if pending.change is :answer(reply)
+        and is_last_yes(reply, pending.turn, backlog[at + 1..], saved) {
       result.form.replies.has(reply)
     }
   }
 
   // A yes that was saved goes only for a later answer, or for the Undo of an addition.
   claim every reply in saved.form.replies {
-    if reply.answer == :yes and every made in backlog { not may_replace(made, reply, saved) } {
+    if reply.answer == :yes
+        and every pending in backlog { not may_replace(pending, reply, saved) } {
       shows_yes(result, reply)
     }
   }
 
   // No waiting change to the form or the marks is left in a job that another tab closed.
   claim if result.is_closed {
-    every at, made in backlog {
-      made.change is :close(_) | :reopen
+    every at, pending in backlog {
+      pending.change is :close(_) | :reopen
         or any later in backlog[at + 1..] { later.change is :close(_) }
     }
   }
 
   var job = saved
-  for made in backlog {
+  for pending in backlog {
     // A change that later ones have overtaken still leaves the job open, as any other would.
-    change = what_is_left(made, saved) else Change.reopen
+    change = what_is_left(pending, saved) else Change.reopen
     changes.apply(edit job, change, records)
-    for part in parts_set_by(change) { job.turns[part] = made.turn }
+    for part in parts_set_by(change) { job.turns[part] = pending.turn }
   }
 
   job
 }
 
-spec fn is_last_yes(reply: Reply, turn: Turn, later: [Made], saved: Kept) -> Bool {
+spec fn is_last_yes(reply: Reply, turn: Turn, later: [Pending], saved: Kept) -> Bool {
   reply.answer == :yes
     and not saved.was_set_after(:answer(reply.question), turn)
-    and every made in later {
-      match made.change {
+    and every pending in later {
+      match pending.change {
         :answer(other) => other.question != reply.question
-        else => made.change is not :undo_addition(_, _, _)
+        else => pending.change is not :undo_addition(_, _, _)
       }
     }
 }
 
-spec fn may_replace(made: Made, yes: Reply, saved: Kept) -> Bool {
-  match made.change {
+spec fn may_replace(pending: Pending, yes: Reply, saved: Kept) -> Bool {
+  match pending.change {
     :answer(other) => other.question == yes.question
       and other.answer != :yes
-      and (if saved.turns.get(:answer(yes.question)) is some(given) { made.turn.is_after(given) })
-      and not saved.was_set_after(:added_warning(yes.question), made.turn)
-    else => made.change is :undo_addition(_, _, _)
+      and (if saved.turns.get(:answer(yes.question)) is some(given) {
+        pending.turn.is_after(given)
+      })
+      and not saved.was_set_after(:added_warning(yes.question), pending.turn)
+    else => pending.change is :undo_addition(_, _, _)
   }
 }
 
@@ -68,17 +73,18 @@ spec fn shows_yes(job: Kept, yes: Reply) -> Bool {
   any reply in job.form.replies { reply.question == yes.question and reply.answer == :yes }
 }
 
-fn what_is_left(made: Made, saved: Kept) -> Change? {
-  match made.change {
+fn what_is_left(pending: Pending, saved: Kept) -> Change? {
+  match pending.change {
     :fill_in(before, after) => {
-      left = parts.edited(before, after).filter(field => not saved.was_set_after(field, made.turn))
+      left =
+        parts.edited(before, after).filter(field => not saved.was_set_after(field, pending.turn))
       Change.fill_in(before, parts.copied(left, after, before))
     }
-    :answer(reply) if gives_way(reply, made.turn, saved) => none
-    :mark_secured(_) | :take_back_secured if saved.was_set_after(:secured, made.turn) => none
+    :answer(reply) if gives_way(reply, pending.turn, saved) => none
+    :mark_secured(_) | :take_back_secured if saved.was_set_after(:secured, pending.turn) => none
     :mark_told(party, _) | :take_back_told(party, _)
-      if saved.was_set_after(:told(party), made.turn) => none
-    else => made.change
+      if saved.was_set_after(:told(party), pending.turn) => none
+    else => pending.change
   }
 }
 

@@ -13,9 +13,9 @@ fn about_water(given: Answer) -> Change {
 }
 
 // Each tab in turn saves one change.
-fn after_saving(in_order: [Made]) -> Kept {
+fn after_saving(in_order: [Pending]) -> Kept {
   var job = ditch()
-  for made in in_order { job = laid_over(job, [made], book.all) }
+  for pending in in_order { job = laid_over(job, [pending], book.all) }
   job
 }
 
@@ -23,14 +23,14 @@ test "of two answers that have waited since the same instant, the graver stands"
   turn = Turn { round: 1, waiting_since: Clock.now() }
   rising = [Answer.no, Answer.unsure, Answer.yes]
   (first, second) = (each(0..3), each(0..3))
-  job = after_saving([first, second].map(at => Made { change: about_water(rising[at]), turn }))
+  job = after_saving([first, second].map(at => Pending { change: about_water(rising[at]), turn }))
   expect job.form.answers().get(:hazard(:water)) == rising[max(first, second)]
 }
 
 test "a waiting answer that a later one has overtaken still reopens a job that was closed" {
-  later = Made { change: about_water(:no), turn: Turn { round: 2 } }
+  later = Pending { change: about_water(:no), turn: Turn { round: 2 } }
   closed = Kept { ..after_saving([later]), is_closed: true }
-  overtaken = Made {
+  overtaken = Pending {
     change: about_water(:yes),
     turn: Turn { round: 1, waiting_since: Clock.now() },
   }

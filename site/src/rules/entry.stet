@@ -28,7 +28,7 @@ pub Entry is Json
 
 pub type Field = from | to | first_offset | second_offset | date
 
-pub data Problem { field: Field, advice: Text }
+pub data Problem { field: Field, correction: Text }
 
 pub type Reading = ready(Damage) | unfinished(Problem)
 
@@ -88,10 +88,10 @@ pub fn Entry.read(self, today: Date) -> Reading {
   claim if result is :ready(damage) and @side != :both { damage.area.side() == @side }
 
   area = (Area { along: @along(), across: @across() }) catch problem { return :unfinished(problem) }
-  date =
-    @date else return :unfinished(Problem { field: :date, advice: "Enter the date it was found." })
+  date = @date
+    else return :unfinished(Problem { field: :date, correction: "Enter the date it was found." })
   if date > today {
-    return :unfinished(Problem { field: :date, advice: "That date hasn't come yet." })
+    return :unfinished(Problem { field: :date, correction: "That date hasn't come yet." })
   }
 
   :ready(Damage { road: @road, area, work: @work, date, answers: @answers() })
@@ -200,7 +200,7 @@ fn Entry.across(self) -> Span {
   second = if is_spot { first } else { read_offset(@second_offset, :second_offset) }
   if @side == :both {
     if first + second == 0 {
-      fail Problem { field: :second_offset, advice: "Make it at least a foot wide." }
+      fail Problem { field: :second_offset, correction: "Make it at least a foot wide." }
     }
 
     return Span { from: -first, to: second }
@@ -221,15 +221,17 @@ fn read_milepost(text: Str, field: Field, road: Road) -> Int {
   claim if succeeds { 0 <= result <= road.feet() }
 
   if text.is_blank() {
-    fail Problem { field, advice: "Enter the milepost where it starts." }
+    fail Problem { field, correction: "Enter the milepost where it starts." }
   }
 
   // Some phones' keypads have a comma in place of the point.
-  milepost = Milepost.read(text.trim().replace(",", "."))
-    else fail Problem { field, advice: "Write a milepost such as 1.25, with up to three decimals." }
+  milepost = Milepost.read(text.trim().replace(",", ".")) else fail Problem {
+    field,
+    correction: "Write a milepost such as 1.25, with up to three decimals.",
+  }
 
   if milepost < 0.0 or milepost > road.end {
-    fail Problem { field, advice: "{road.title} runs from milepost 0 to {road.end}." }
+    fail Problem { field, correction: "{road.title} runs from milepost 0 to {road.end}." }
   }
 
   mileposts.to_feet(milepost)
@@ -237,13 +239,16 @@ fn read_milepost(text: Str, field: Field, road: Road) -> Int {
 
 fn read_offset(text: Str, field: Field) -> Int {
   if text.is_blank() {
-    fail Problem { field, advice: "Enter its distance from the centerline." }
+    fail Problem { field, correction: "Enter its distance from the centerline." }
   }
 
   feet = text.trim().to_int()
-    else fail Problem { field, advice: "Give the distance in whole feet." }
+    else fail Problem { field, correction: "Give the distance in whole feet." }
   if not (0 <= feet <= max_offset) {
-    fail Problem { field, advice: "The records cover 0 to {max_offset} feet from the centerline." }
+    fail Problem {
+      field,
+      correction: "The records cover 0 to {max_offset} feet from the centerline.",
+    }
   }
 
   feet

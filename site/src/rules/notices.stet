@@ -58,7 +58,7 @@ pub fn for_damage(damage: Damage, shares: [Portion], is_coop_told: Bool = false)
   }
 
   by_ground = for_portions(shares)
-  own = by_ground.first_where(notice => notice.party == :electric)
+  own: read Notice? = by_ground.first_where(notice => notice.party == :electric)
   purpose: Purpose = if damage.answer(:hazard(:wires)) == :yes {
     :call_out
   } else if is_coop_told and own is none and safety.doubts_wires(damage) {

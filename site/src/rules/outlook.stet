@@ -5,18 +5,18 @@ import ./portions
 import ./records { Record }
 
 // `date` is the first day on which the record applies, or the first on which it no longer does.
-pub data Turn { date: Date, record: Record, begins: Bool }
+pub data Shift { date: Date, record: Record, begins: Bool }
 
-pub fn turns(records: [Record], damage: Damage) -> List<Turn> {
+pub fn shifts(records: [Record], damage: Damage) -> List<Shift> {
   beneath = records.filter(record => record.reaches(damage))
-  var found = List<Turn>(), eve = damage
+  var found = List<Shift>(), eve = damage
   for _ in 0..365 {
     day = Damage { ..eve, date: eve.date.plus_days(1) else break }
     for record in beneath {
       begins = record.standing(day).counts()
       if begins == record.standing(eve).counts() { continue }
       if decides_anything(record, beneath, if begins { day } else { eve }) {
-        found.push(Turn { date: day.date, record, begins })
+        found.push(Shift { date: day.date, record, begins })
       }
     }
 

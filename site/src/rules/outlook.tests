@@ -7,18 +7,18 @@ const june = Record {
   term: Term { first: date("2027-06-01"), last: date("2027-06-30") },
 }
 
-test "an agreement turns on its first day, and on the day after its last" {
-  found = turns([june], damage_at(area(0, 9, 0, 9)))
-  expect found.map(turn => ("{turn.date}", turn.begins))
+test "an agreement shifts the answer on its first day, and on the day after its last" {
+  found = shifts([june], damage_at(area(0, 9, 0, 9)))
+  expect found.map(shift => ("{shift.date}", shift.begins))
     == [("2027-06-01", true), ("2027-07-01", false)]
 }
 
 test "an agreement that a permit overrides changes nothing" {
-  expect turns([june, record_for(:okafor, :permit)], damage_at(area(0, 9, 0, 9))) == []
+  expect shifts([june, record_for(:okafor, :permit)], damage_at(area(0, 9, 0, 9))) == []
 }
 
 test "the outlook stops where the calendar does" {
-  expect turns([june], damage_at(area(0, 9, 0, 9), day: "9999-12-30")) == []
+  expect shifts([june], damage_at(area(0, 9, 0, 9), day: "9999-12-30")) == []
 }
 
 type Days = Int where -5 <= it <= 370
@@ -29,7 +29,7 @@ fn days_on(count: Int) -> Date {
   date("2027-01-08").plus_days(count) else panic("no such day")
 }
 
-test "the turns fall on just the days when the portions change" (sketches: Sketches) {
+test "the shifts fall on just the days when the portions change" (sketches: Sketches) {
   records = sketches.map(sketch => Record {
     ..record_for(:town, sketch.kind),
     term: Term {
@@ -49,5 +49,5 @@ test "the turns fall on just the days when the portions change" (sketches: Sketc
     if daily[count] != daily[count - 1] { changes.add(days_on(count)) }
   }
 
-  expect Set.of(turns(records, damage).map(turn => turn.date)) == changes
+  expect Set.of(shifts(records, damage).map(shift => shift.date)) == changes
 }

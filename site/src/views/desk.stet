@@ -28,7 +28,7 @@ pub view Desk(on.open: Int) {
       <Warning advice={job.advice}/>
       <SameGround on.open={on.open(value)}/>
       if job.kept_job is some(kept) { <Cones kept={kept} found={job.found}/> }
-      <Answer/>
+      <WhoseJob/>
       if job.found is some(found) { <Seasons found={found}/> }
     </div>
     if job.found is some(found) {
@@ -38,7 +38,7 @@ pub view Desk(on.open: Int) {
   </div>
 }
 
-view Answer() {
+view WhoseJob() {
   <section class="panel answer" aria-labelledby="answer-title">
     <header>
       <h2 id="answer-title">"Whose job it is"</h2>
@@ -51,6 +51,6 @@ view Answer() {
     </header>
     <SiteMap road={job.form.road} found={job.found} shares={job.shares}/>
     if job.found is some(found) { <Verdicts found={found} shares={job.shares}/> }
-    if job.problem is some(problem) { <p class="empty">"No answer yet. {problem.advice}"</p> }
+    if job.problem is some(problem) { <p class="empty">"No answer yet. {problem.correction}"</p> }
   </section>
 }

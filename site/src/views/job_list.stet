@@ -43,7 +43,7 @@ fn line_for(row: Row, today: Date) -> Line {
     is_disputed: row.is_disputed,
     is_secured: row.is_secured,
     has_wires: row.has_wires,
-    problem: if form.read(today) is :unfinished(problem) { problem.advice } else { "" },
+    problem: if form.read(today) is :unfinished(problem) { problem.correction } else { "" },
   }
 }
 

@@ -6,7 +6,7 @@ import ../rules/evidence { Exhibit }
 import ../rules/portions { Portion }
 import ../words/places
 import ../words/reasons
-import ./marks { Pin }
+import ./pins { Pin }
 
 pub view Layers(found: Damage, shares: List<Portion>) {
   <section class="panel layers" aria-labelledby="layers-title">

@@ -10,7 +10,7 @@ import ../rules/parties { Party }
 import ../rules/portions { Portion }
 import ../shelf
 import ../words/english
-import ./marks { Pin }
+import ./pins { Pin }
 
 pub view Messages(found: Damage, shares: List<Portion>) {
   live due = if job.kept_job is some(kept) {

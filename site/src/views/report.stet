@@ -140,6 +140,6 @@ view NumberField(field: Field, label: Str, text: Str, hint: Str, on.type: Text) 
 
 view Correction(fields: [Field]) {
   if job.problem is some(problem) and fields.has(problem.field) {
-    <p class="correction" role="status">{problem.advice}</p>
+    <p class="correction" role="status">{problem.correction}</p>
   }
 }

@@ -3,12 +3,12 @@ import widgets/toasts
 import ../calendar
 import ../job
 import ../rules/additions
-import ../rules/twins
+import ../rules/same_ground
 import ../shelf
 import ../words/hazards
 
 pub view SameGround(on.open: Int) {
-  live others = twins.among(shelf.jobs.values(), job.form, job.number)
+  live others = same_ground.other_jobs(shelf.jobs.values(), job.form, job.number)
 
   if not @others.is_empty() {
     <section class="same-ground" aria-labelledby="same-ground-title">

@@ -1,4 +1,4 @@
-.turn {
+.shift {
   display: flex;
   align-items: center;
   gap: 0.75rem;
@@ -6,7 +6,7 @@
   border-left: 4px solid var(--tint);
 }
 .ends { border-left-style: dotted }
-.turn p {
+.shift p {
   display: flex;
   flex: 1;
   flex-wrap: wrap;

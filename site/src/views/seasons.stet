@@ -1,34 +1,34 @@
 // Tells the foreman when the answer would be different, as seasons and terms begin and end.
 import ../county/book
 import ../rules/damage { Damage }
-import ../rules/outlook { Turn }
+import ../rules/outlook { Shift }
 import ../rules/portions
 import ../words/english
 import ../words/places
 import ../words/reasons
 
 pub view Seasons(found: Damage) {
-  live turns = outlook.turns(book.all, found)
+  live shifts = outlook.shifts(book.all, found)
 
   <section class="panel seasons" aria-labelledby="seasons-title">
     <h2 id="seasons-title">"Will the answer change?"</h2>
-    if @turns.is_empty() {
+    if @shifts.is_empty() {
       <p class="note">"It stays the same for at least a year from {english.date(found.date)}."</p>
     }
-    for at, turn in @turns key at { <Change turn={turn} found={found}/> }
+    for at, shift in @shifts key at { <ShiftRow shift={shift} found={found}/> }
   </section>
 }
 
-view Change(turn: Turn, found: Damage) {
+view ShiftRow(shift: Shift, found: Damage) {
   var is_open = false
-  live day = english.date(turn.date)
+  live day = english.date(shift.date)
 
-  <div class="turn tint-{turn.record.party.name}" class.ends={not turn.begins}>
+  <div class="shift tint-{shift.record.party.name}" class.ends={not shift.begins}>
     <p>
       <b>{@day}</b>
       <span class="note">
-        "{reasons.citation(turn.record)} ({turn.record.party.short}) "
-        if turn.begins { "starts to apply." } else { "no longer applies." }
+        "{reasons.citation(shift.record)} ({shift.record.party.short}) "
+        if shift.begins { "starts to apply." } else { "no longer applies." }
       </span>
     </p>
     <button
@@ -42,7 +42,7 @@ view Change(turn: Turn, found: Damage) {
   </div>
   if @is_open {
     <ul class="preview" aria-label="If it were found on {@day}">
-      for at, portion in portions.divide(book.all, Damage { ..found, date: turn.date }) key at {
+      for at, portion in portions.divide(book.all, Damage { ..found, date: shift.date }) key at {
         <li>
           <b>{reasons.who(portion.ruling)}</b>
           <span class="note">" {places.in_full(found.road, portion.area)}"</span>

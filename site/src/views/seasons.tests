@@ -7,8 +7,8 @@ with test_tabs
 test "the field drain falls into dispute each spring" {
   tab = open_tab("/")
   tab.click("Field drain washout")
-  expect tab.texts(css(".turn b")) == ["Apr 1, 2027", "Jul 1, 2027"]
-  expect tab.texts(css(".turn .note")) == [
+  expect tab.texts(css(".shift b")) == ["Apr 1, 2027", "Jul 1, 2027"]
+  expect tab.texts(css(".shift .note")) == [
     "AG-15, Spring tile flushing (Yoder) starts to apply.",
     "AG-15, Spring tile flushing (Yoder) no longer applies.",
   ]
@@ -45,8 +45,8 @@ test "no button in the outlook changes the job, its answer or its messages" {
   for example in Example.all {
     tab.click(example.title)
     before = (tab.stored(:session, "job"), tab.texts(told))
-    for row in 1..=tab.count(css(".turn")) {
-      tab.click(css(".turn:nth-of-type({row}) button"))
+    for row in 1..=tab.count(css(".shift")) {
+      tab.click(css(".shift:nth-of-type({row}) button"))
       presses += 1
       expect (tab.stored(:session, "job"), tab.texts(told)) == before
     }
@@ -70,7 +70,7 @@ test "a pothole is the county's to the edge of the shoulder until the summer's p
     "15–20 ft south of center",
   ]
   expect tab.texts(css(".why"))[0].contains("AG-12")
-  expect tab.texts(css(".turn b")) == ["Nov 1, 2026", "May 1, 2027"]
+  expect tab.texts(css(".shift b")) == ["Nov 1, 2026", "May 1, 2027"]
 
   driving.date_it(tab, "2026-11-01")
   expect driving.responsible(tab) == ["Town of Alder"]

@@ -3,7 +3,7 @@ import ../rules/damage { Damage }
 import ../rules/portions { Portion }
 import ../words/places
 import ../words/reasons
-import ./marks { Pin }
+import ./pins { Pin }
 
 pub view Verdicts(found: Damage, shares: [Portion]) {
   <ol class="verdicts" aria-label="Portions">

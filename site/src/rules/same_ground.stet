@@ -4,7 +4,7 @@ import ./ground { Foot }
 import ./kept { Kept }
 
 // `number` is the form's own job, if that's kept. Ground is known even while a date is wrong.
-pub fn among(jobs: [Kept], form: Entry, number: Int?) -> List<Kept> {
+pub fn other_jobs(jobs: [Kept], form: Entry, number: Int?) -> List<Kept> {
   claim every job in result { jobs.has(job) }
   claim every job in jobs {
     result.has(job)
