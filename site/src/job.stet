@@ -4,6 +4,7 @@ import storage
 import ./calendar
 import ./county/book
 import ./county/examples { Example }
+import ./rules/advising
 import ./rules/answering
 import ./rules/changes { Change }
 import ./rules/damage { Answer, Damage, Question }
@@ -44,7 +45,7 @@ pub live form = @kept_job?.form else @own_form.value
 live reading = @form.read(calendar.day)
 pub live found: Damage? = if @reading is :ready(ready) { ready } else { none }
 pub live problem: Problem? = if @reading is :unfinished(unfinished) { unfinished } else { none }
-pub live advice = @form.advice(calendar.day)
+pub live advice = advising.for_form(@form, calendar.day)
 
 pub live answers = @form.answers()
 

@@ -1,5 +1,6 @@
 // Adding a second call to the kept job that it belongs to.
 import time { Date }
+import ./advising
 import ./damage { Answer, Hazard, Question }
 import ./entry { Entry }
 import ./ground { Area, Foot }
@@ -88,13 +89,13 @@ pub proof fn no_danger_is_dropped(
   require job.form.replies.has(reply) or call.replies.has(reply)
   require reply.question == :hazard(hazard)
   claim if added(job, call, today) is some(grown) {
-    (reply.answer != :yes or grown.form.advice(today).names(hazard))
-      and (reply.answer != :unsure or grown.form.advice(today) is not :no_danger)
+    (reply.answer != :yes or advising.for_form(grown.form, today).names(hazard))
+      and (reply.answer != :unsure or advising.for_form(grown.form, today) is not :no_danger)
   }
 
   grown = added(job, call, today) else return
   if grown.form.replies.first_where(now => now.question == reply.question) is some(report) {
-    entry.no_report_is_ignored(grown.form, report, hazard, today)
+    advising.no_report_is_ignored(grown.form, report, hazard, today)
   }
 }
 

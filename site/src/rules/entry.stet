@@ -1,13 +1,12 @@
 // The form as the foreman has filled it in, and how that's read as damage.
 import json { Json }
 import time { Date }
-import ./damage { Answer, Damage, Hazard, Question, Work }
+import ./damage { Answer, Damage, Question, Work }
 import ./ground { Area, Foot, Side, Span }
 import ./mileposts { Milepost }
 import ./parties { Party }
 import ./replies { Reply }
 import ./roads { Road, max_offset }
-import ./safety { Advice }
 import ./typed
 
 // On one side, `first_offset` and `second_offset` are the near and far edges. On both, they're how
@@ -97,68 +96,6 @@ pub fn Entry.read(self, today: Date) -> Reading {
   :ready(Damage { road: @road, area, work: @work, date, answers: @answers() })
 }
 
-// Every form gets advice, since a wire is just as live while a field has a mistake in it.
-pub fn Entry.advice(self, today: Date) -> Advice {
-  // A panic would blank the advice.
-  claim never panics
-  claim terminates
-
-  claim if @read(today) is :ready(damage) {
-    result == safety.advise(damage)
-  } else {
-    result is not :no_danger
-  }
-
-  // A hazard is named just when its answer is yes.
-  claim every hazard: Hazard {
-    result.names(hazard)
-      == (replies.answer_for(@replies, :hazard(hazard), @road, @work, @area()) == Answer.yes)
-  }
-
-  // None is made up.
-  claim every hazard: Hazard {
-    if result.names(hazard) {
-      any reply in @replies { reply.question == :hazard(hazard) and reply.answer == :yes }
-    }
-  }
-
-  claim result.puts_wires_first()
-  claim (result is :secure(true, _)) == typed.is_on_roadway(self)
-
-  // Distances that reach a lane or a shoulder are enough, whatever the other fields hold.
-  claim every foot: Foot {
-    if typed.is_within_offsets(self, foot) and foot.offset() < @road.shoulder {
-      result is :secure(true, _)
-    }
-  }
-
-  if @read(today) is :ready(damage) { return safety.advise(damage) }
-  safety.advise_so_far(@reaches_roadway(), @answers())
-}
-
-// Whatever the fields now hold, a danger that was reported is in the advice, and a doubt about one
-// keeps the site from being called safe.
-pub proof fn no_report_is_ignored(form: Entry, reply: Reply, hazard: Hazard, today: Date) {
-  require form.replies.has(reply) and replies.has_one_for_each_question(form.replies)
-  require reply.question == :hazard(hazard)
-  claim if reply.answer == :yes { form.advice(today).names(hazard) }
-  claim if reply.answer == :unsure { form.advice(today) is not :no_danger }
-
-  replies.only_reply_counts(form.replies, reply, form.road, form.work, form.area())
-}
-
-// No change to the fields, even one that spoils them, adds a hazard to the advice or drops one.
-pub proof fn fields_change_no_hazard(before: Entry, after: Entry, hazard: Hazard, today: Date) {
-  require after.replies == before.replies and replies.has_one_for_each_question(before.replies)
-  claim after.advice(today).names(hazard) == before.advice(today).names(hazard)
-
-  yes = (Question.hazard(hazard), Answer.yes)
-  if before.replies.first_where(reply => (reply.question, reply.answer) == yes) is some(report) {
-    no_report_is_ignored(before, report, hazard, today)
-    no_report_is_ignored(after, report, hazard, today)
-  }
-}
-
 // The answers that hold for the form as it now stands, whether or not it can be read.
 pub fn Entry.answers(self) -> Map<Question, Answer> {
   replies.still_holding(@replies, @road, @work, @area())
@@ -182,7 +119,7 @@ pub fn Entry.area(self) -> Area? {
 }
 
 // Damage on both sides crosses the lanes. On one side, either of its edges is enough to tell.
-fn Entry.reaches_roadway(self) -> Bool {
+pub fn Entry.reaches_roadway(self) -> Bool {
   first = read_offset(@first_offset, :first_offset) catch _ { max_offset }
   second = read_offset(@second_offset, :second_offset) catch _ { max_offset }
   @side == :both or min(first, second) < @road.shoulder

@@ -16,6 +16,9 @@ pub fn damage_at(where_it_is: Area, work: Work = :ditch, day: Str = "2027-01-08"
   Damage { road: :mill_creek, area: where_it_is, work, date: date(day) }
 }
 
+// A ditch that's clear of the road, with no question answered.
+pub const filled = Entry { from: "1", to: "1.5", first_offset: "16", second_offset: "24", date: date("2027-01-08") }
+
 pub fn answered(form: Entry, question: Question, given: Answer) -> Entry {
   answering.with_reply(form, answering.reply_to(form, question, given))
 }

@@ -1,5 +1,6 @@
 // The list of jobs: which group each is in, and in what order.
 import time { Date }
+import ./advising
 import ./damage { Answer, Damage, Hazard }
 import ./entry { Entry }
 import ./ground { Foot }
@@ -46,7 +47,7 @@ pub fn needs_securing(job: Kept, today: Date) -> Bool {
           }))
   }
 
-  job.form.advice(today) is not :no_danger and not job.is_secured(today)
+  advising.for_form(job.form, today) is not :no_danger and not job.is_secured(today)
 }
 
 fn untold_of(job: Kept, found: Damage, shares: [Portion]) -> List<Party> {
@@ -70,7 +71,7 @@ fn untold_of(job: Kept, found: Damage, shares: [Portion]) -> List<Party> {
 
 pub fn row(job: Kept, records: [Record], today: Date) -> Row {
   claim (result.number, result.form, result.advice)
-    == (job.number, job.form, job.form.advice(today))
+    == (job.number, job.form, advising.for_form(job.form, today))
   claim (result.group == :closed) == job.is_closed
   claim (result.group == :to_secure) == (not job.is_closed and needs_securing(job, today))
 
@@ -115,7 +116,7 @@ pub fn row(job: Kept, records: [Record], today: Date) -> Row {
     :to_tell
   }
 
-  advice = job.form.advice(today)
+  advice = advising.for_form(job.form, today)
   Row {
     number: job.number,
     form: job.form,
@@ -142,7 +143,7 @@ pub proof fn no_danger_is_buried(
   claim row(job, records, today).group == :to_secure
     or (job.secured is some(mark) and mark.hazards.has(hazard))
 
-  entry.no_report_is_ignored(job.form, reply, hazard, today)
+  advising.no_report_is_ignored(job.form, reply, hazard, today)
 }
 
 // Every screen shows this, so it's counted without dividing any damage.

@@ -3,6 +3,7 @@ import widgets/toasts
 import ../calendar
 import ../job
 import ../rules/additions
+import ../rules/advising
 import ../rules/same_ground
 import ../shelf
 import ../words/hazards
@@ -17,7 +18,7 @@ pub view SameGround(on.open: Int) {
       </h2>
       <ul>
         for other in @others {
-          advice = other.form.advice(calendar.day)
+          advice = advising.for_form(other.form, calendar.day)
           <li>
             <p>
               "Job {other.number}, {other.form.work.title.lower_ascii()}: "
