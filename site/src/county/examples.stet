@@ -3,6 +3,7 @@ import time { Date }
 import ../rules/damage { Work }
 import ../rules/entry { Entry }
 import ../rules/ground { Side }
+import ../rules/placing
 import ../rules/records { Record }
 import ../rules/roads { Road }
 
@@ -45,5 +46,5 @@ fn call(work: Work, road: Road, mileposts: (Str, Str), side: Side, offsets: (Int
 pub fn on_record(record: Record, date: Date?) -> Entry {
   var area = copy record.areas()[0]
   area.along.to = min(area.along.to, area.along.from + 100)
-  Entry { work: record.work[0], road: record.road, date }.placed_at(area)
+  placing.placed_at(Entry { work: record.work[0], road: record.road, date }, area)
 }

@@ -3,6 +3,7 @@ import ../county/book
 import ../job
 import ../rules/damage { Damage }
 import ../rules/mileposts { Milepost }
+import ../rules/placing
 import ./patch { Bar }
 
 pub view Locator(found: Damage) {
@@ -27,7 +28,7 @@ pub view Locator(found: Damage) {
         max={found.road.end.units}
         value={@start.units}
         on.input={job.swap_in(
-          job.form.slid_to(Milepost.units(value)),
+          placing.slid_to(job.form, Milepost.units(value)),
           "Damage moved.",
           is_run: true,
         )}

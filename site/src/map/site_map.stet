@@ -5,6 +5,7 @@ import ../job
 import ../rules/damage { Damage }
 import ../rules/ground { Area, Foot }
 import ../rules/mileposts
+import ../rules/placing
 import ../rules/portions { Portion }
 import ../rules/roads { Road }
 import ../views/pins as marks { Pin, tint }
@@ -62,7 +63,7 @@ view DrawingBoard(road: Road, frame: Frame, shares: List<Portion>) {
 
   fn finish() {
     if @sketch is some(area) {
-      job.swap_in(job.form.placed_at(area), "Damage marked from the map.")
+      job.swap_in(placing.placed_at(job.form, area), "Damage marked from the map.")
     }
 
     abandon()
@@ -88,7 +89,8 @@ view DrawingBoard(road: Road, frame: Frame, shares: List<Portion>) {
     on.pointercancel={abandon()}
   >
     <Scenery road={road} frame={frame}/>
-    if @sketch is some(area) and job.form.placed_at(area).read(calendar.day) is :ready(sketched) {
+    if @sketch is some(area)
+        and placing.placed_at(job.form, area).read(calendar.day) is :ready(sketched) {
       <Portions frame={frame} shares={portions.divide(book.all, sketched)}/>
       <span class="readout">{places.in_full(road, sketched.area)}</span>
     } else {

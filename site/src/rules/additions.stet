@@ -6,6 +6,7 @@ import ./entry { Entry }
 import ./ground { Area, Foot }
 import ./kept { Kept }
 import ./parts { Part }
+import ./placing
 import ./replies { Reply, has_one_for_each_question }
 import ./turns { Turn }
 
@@ -60,7 +61,7 @@ pub fn added(job: Kept, call: Entry, today: Date) -> Kept? {
   }
 
   if not can_add(job, call, today) { return none }
-  stretched = try job.form.stretched_over(call)
+  stretched = try placing.stretched_over(job.form, call)
   form = with_answers_of(call, stretched)
   Kept { ..job, form, turns: turns_after(job, form, call) }
 }

@@ -2,7 +2,7 @@
 import json { Json }
 import time { Date }
 import ./damage { Answer, Damage, Question, Work }
-import ./ground { Area, Foot, Side, Span }
+import ./ground { Area, Foot, Side, Span, span_between }
 import ./mileposts { Milepost }
 import ./parties { Party }
 import ./replies { Reply }
@@ -118,20 +118,13 @@ pub fn Entry.area(self) -> Area? {
   (Area { along: @along(), across: @across() }) catch _ { return none }
 }
 
-// Damage on both sides crosses the lanes. On one side, either of its edges is enough to tell.
-pub fn Entry.reaches_roadway(self) -> Bool {
-  first = read_offset(@first_offset, :first_offset) catch _ { max_offset }
-  second = read_offset(@second_offset, :second_offset) catch _ { max_offset }
-  @side == :both or min(first, second) < @road.shoulder
-}
-
 pub fn Entry.along(self) -> Span {
   from = read_milepost(@from, :from, @road)
   to = if @to.is_blank() { from } else { read_milepost(@to, :to, @road) }
   span_between(from, to, @road.feet())
 }
 
-fn Entry.across(self) -> Span {
+pub fn Entry.across(self) -> Span {
   first = read_offset(@first_offset, :first_offset)
   is_spot = @side != :both and @second_offset.is_blank()
   second = if is_spot { first } else { read_offset(@second_offset, :second_offset) }
@@ -147,11 +140,30 @@ fn Entry.across(self) -> Span {
   if @side == :left { Span { from: -offsets.to, to: -offsets.from } } else { offsets }
 }
 
-// The ends may come in either order. If they're the same, the span is the one foot there.
-fn span_between(one: Int, other: Int, limit: Int) -> Span {
-  if one != other { return Span { from: min(one, other), to: max(one, other) } }
-  from = min(one, limit - 1)
-  Span { from, to: from + 1 }
+// Damage on both sides crosses the lanes. On one side, either of its edges is enough to tell.
+pub fn Entry.reaches_roadway(self) -> Bool {
+  first = read_offset(@first_offset, :first_offset) catch _ { max_offset }
+  second = read_offset(@second_offset, :second_offset) catch _ { max_offset }
+  @side == :both or min(first, second) < @road.shoulder
+}
+
+// A milepost as it was typed, and the foot that it's read as.
+pub data End { text: Text, feet: Int }
+
+// The lower comes first.
+pub fn Entry.typed_ends(self) -> (End, End) {
+  claim succeeds == (@along() succeeds)
+  claim if succeeds {
+    typed.milepost_feet(result.0.text, @road) == result.0.feet
+      and typed.milepost_feet(result.1.text, @road) == result.1.feet
+      and result.0.feet <= result.1.feet
+      and @along() == span_between(result.0.feet, result.1.feet, @road.feet())
+  }
+
+  from = End { text: @from, feet: read_milepost(@from, :from, @road) }
+  if @to.is_blank() { return (from, from) }
+  to = End { text: @to, feet: read_milepost(@to, :to, @road) }
+  if from.feet <= to.feet { (from, to) } else { (to, from) }
 }
 
 fn read_milepost(text: Str, field: Field, road: Road) -> Int {
@@ -189,94 +201,4 @@ fn read_offset(text: Str, field: Field) -> Int {
   }
 
   feet
-}
-
-// Fills in the fields for an area, to the nearest thousandth of a mile.
-pub fn Entry.placed_at(self, area: Area) -> Entry {
-  claim (result.road, result.work, result.date, result.replies) == (@road, @work, @date, @replies)
-
-  // The distances read back exactly, though the mileposts may not.
-  claim if -max_offset <= area.across.from and area.across.to <= max_offset {
-    result.across() succeeds and result.across() == area.across
-  }
-
-  across = area.across
-  (first, second) = match area.side() {
-    :left => (-across.to, -across.from)
-    :right => (across.from, across.to)
-    :both => (-across.from, across.to)
-  }
-
-  Entry {
-    ..self,
-    from: "{mileposts.from_feet(area.along.from)}",
-    to: "{mileposts.from_feet(area.along.to)}",
-    side: area.side(),
-    first_offset: "{first}",
-    second_offset: "{second}",
-  }
-}
-
-// Widens the damage to take in another's that shares a foot with it, with the mileposts as they
-// were typed. Returns none if either place can't be read.
-pub fn Entry.stretched_over(self, other: Entry) -> Entry? {
-  claim if result is some(form) {
-    (form.road, form.work, form.date, form.replies) == (@road, @work, @date, @replies)
-  }
-
-  claim if @road == other.road
-      and @area() is some(one)
-      and other.area() is some(two)
-      and one.overlaps(two) {
-    result is some(form) and form.area() == one.stretched_over(two)
-  }
-
-  (ours, theirs) = (try @area(), try other.area())
-  if ours.contains(theirs) { return self }
-  (our_low, our_high) = @typed_ends() catch _ { return none }
-  (their_low, their_high) = other.typed_ends() catch _ { return none }
-  low = if their_low.feet < our_low.feet { their_low } else { our_low }
-  high = if their_high.feet > our_high.feet { their_high } else { our_high }
-  whole = ours.stretched_over(theirs)
-  prove if @road == other.road and ours.overlaps(theirs) {
-    whole.along == span_between(low.feet, high.feet, @road.feet())
-  }
-
-  prove -max_offset <= whole.across.from and whole.across.to <= max_offset
-  placed = @placed_at(whole)
-  form = Entry { ..placed, from: low.text, to: high.text }
-  prove form.across() returns across and across == whole.across
-  prove if @road == other.road {
-    form.along() returns along and along == span_between(low.feet, high.feet, @road.feet())
-  }
-
-  form
-}
-
-data End { text: Text, feet: Int }
-
-// The lower comes first.
-fn Entry.typed_ends(self) -> (End, End) {
-  claim succeeds == (@along() succeeds)
-  claim if succeeds {
-    typed.milepost_feet(result.0.text, @road) == result.0.feet
-      and typed.milepost_feet(result.1.text, @road) == result.1.feet
-      and result.0.feet <= result.1.feet
-      and @along() == span_between(result.0.feet, result.1.feet, @road.feet())
-  }
-
-  from = End { text: @from, feet: read_milepost(@from, :from, @road) }
-  if @to.is_blank() { return (from, from) }
-  to = End { text: @to, feet: read_milepost(@to, :to, @road) }
-  if from.feet <= to.feet { (from, to) } else { (to, from) }
-}
-
-// Moves the damage to begin at a milepost, or as near it as the end of the road allows.
-pub fn Entry.slid_to(self, start: Milepost) -> Entry {
-  claim result == Entry { ..self, from: result.from, to: result.to }
-
-  along = @along() catch _ { return self }
-  length = mileposts.from_feet(along.to) - mileposts.from_feet(along.from)
-  from = start.clamp(0.0, @road.end - length)
-  Entry { ..self, from: "{from}", to: "{from + length}" }
 }

@@ -1,11 +1,6 @@
-import ./fixtures { area, date, filled }
+import ./fixtures { area, area_of, date, filled }
 
 const today = date("2027-01-08")
-
-fn area_of(entry: Entry) -> Area? {
-  :ready(damage) = entry.read(today) else return none
-  damage.area
-}
 
 fn field_at_fault(entry: Entry) -> Field? {
   :unfinished(problem) = entry.read(today) else return none
@@ -46,27 +41,4 @@ test "a mistake is traced to its field" {
   expect field_at_fault(no_width) == Field.second_offset
   expect field_at_fault(Entry { ..filled, date: none }) == Field.date
   expect field_at_fault(Entry { ..filled, date: date("2027-01-09") }) == Field.date
-}
-
-type Thousandths = Int where 1 <= it <= 1800
-type Across = Int where -100 <= it <= 99
-
-test "an area reads back from its fields" (
-  start: Thousandths,
-  length: Thousandths,
-  one: Across,
-  other: Across,
-) {
-  from = mileposts.to_feet(Milepost.units(start))
-  to = mileposts.to_feet(Milepost.units(start + length))
-  drawn = area(from, to, min(one, other), max(one, other) + 1)
-  expect area_of(filled.placed_at(drawn)) == drawn
-}
-
-test "sliding keeps a spot a spot, and leaves mileposts that can't be read alone" {
-  spot = Entry { ..filled, to: "" }
-  expect area_of(spot.slid_to(2.0)) == area(10_560, 10_561, 16, 24)
-  expect area_of(spot.slid_to(9.0)) == area(19_007, 19_008, 16, 24)
-  mistaken = Entry { ..filled, to: "x" }
-  expect mistaken.slid_to(2.0) == mistaken
 }

@@ -24,6 +24,13 @@ pub fn Side.has(self, foot: Foot) -> Bool {
 // A span stops short of `to`, so two that meet at a line share no foot.
 pub data Span { from: Int, to: Int } where from < to
 
+// The ends may come in either order. If they're the same, the span is the one foot there.
+pub fn span_between(one: Int, other: Int, limit: Int) -> Span {
+  if one != other { return Span { from: min(one, other), to: max(one, other) } }
+  from = min(one, limit - 1)
+  Span { from, to: from + 1 }
+}
+
 pub fn Span.length(self) -> Int { @to - @from }
 
 pub fn Span.has(self, at: Int) -> Bool { @from <= at < @to }
