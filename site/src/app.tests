@@ -32,7 +32,7 @@ test "the town's winter agreement holds only for its dates" with Clock = FakeClo
   expect responsible(tab) == ["Town of Alder"]
 }
 
-test "it holds only for its side and its work" {
+test "the town's winter agreement holds only for its side and its work" {
   tab = open_tab("/")
   place(tab, "2.385", "2.395")
   tab.type("Date found", "2024-03-01")

@@ -47,7 +47,7 @@ pub fn is_told_to_call_911(tab: BrowserTab) -> Bool {
   safety_headline(tab) == "secure the site first" and first_step.contains("call 911")
 }
 
-// The ticket's "ditch" is this example, with all four questions answered No.
+// The ditch is this example, with all four questions answered No.
 pub fn keep_ditch(tab: BrowserTab) {
   tab.click("Ditch at the town line")
   rule_out_hazards(tab)
@@ -55,12 +55,13 @@ pub fn keep_ditch(tab: BrowserTab) {
   tab.click("Keep this job")
 }
 
+// With everyone told, the ditch is under "Waiting".
 pub fn keep_waiting_ditch(tab: BrowserTab) {
   keep_ditch(tab)
   mark_told(tab, [:county, :town, :engineer])
 }
 
-// Its "tree" is in the wires, with the other two questions answered No.
+// The tree is in the wires, with the other two questions answered No.
 pub fn keep_tree(tab: BrowserTab) {
   tab.click("New job")
   tab.type("Road", "Mill Creek Road")

@@ -29,7 +29,7 @@ test "a hazard is still reported while the form can't be read" {
   }
 }
 
-test "a hazard comes along even if what can be read puts the damage elsewhere" {
+test "a reported hazard stays in the advice even if what can be read puts the damage elsewhere" {
   undated = Entry { ..answered(:yes), date: none }
   moved = [
     Entry { ..undated, road: :quarry },
@@ -42,7 +42,7 @@ test "a hazard comes along even if what can be read puts the damage elsewhere" {
   }
 }
 
-test "one edge on the shoulder is enough, whatever else is missing" {
+test "one edge on the shoulder puts the damage on the road, whatever else is missing" {
   blank = Entry { date: none }
   expect for_form(blank, today) == unchecked
   expect for_form(Entry { ..blank, first_offset: "15" }, today) == unchecked

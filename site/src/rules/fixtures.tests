@@ -17,7 +17,13 @@ pub fn damage_at(where_it_is: Area, work: Work = :ditch, day: Str = "2027-01-08"
 }
 
 // A ditch that's clear of the road, with no question answered.
-pub const filled = Entry { from: "1", to: "1.5", first_offset: "16", second_offset: "24", date: date("2027-01-08") }
+pub const filled = Entry {
+  from: "1",
+  to: "1.5",
+  first_offset: "16",
+  second_offset: "24",
+  date: date("2027-01-08"),
+}
 
 pub fn area_of(entry: Entry) -> Area? {
   :ready(damage) = entry.read(date("2027-01-08")) else return none

@@ -17,7 +17,7 @@ test "only a kept job can be marked told, and copying doesn't mark it" {
   expect marks_shown(tab) == ["County", "Town: {told}", "Engineer"]
 }
 
-test "a mark counts while its message reads as it did, and Undo doesn't erase it" {
+test "a told mark counts while its message reads as it did, and Undo doesn't erase it" {
   tab = open_tab("/")
   keep_ditch(tab)
   tab.type("Slide along the road", "2341")
@@ -28,7 +28,7 @@ test "a mark counts while its message reads as it did, and Undo doesn't erase it
   expect marks_shown(tab).has("Town: {told}")
 }
 
-test "taking a mark back leaves what the party was told before it" {
+test "taking a told mark back leaves what the party was told before it" {
   set_time_limit(120s)
   tab = open_tab("/")
   keep_ditch(tab)
@@ -46,7 +46,6 @@ test "taking a mark back leaves what the party was told before it" {
   expect marks_shown(tab)[0] == "County"
 }
 
-// This is the ticket's fifth case.
 test "a stand-down comes last, and still warns of the wires" {
   tab = open_tab("/")
   tab.click("Oak across the road")
@@ -119,7 +118,7 @@ test "a co-op that was called out is asked to check wires that are now Not sure"
   expect driving.listed_as(tab).0 == "Waiting"
 }
 
-test "it's stood down by a No, and isn't asked to check after that, or if it was never told" {
+test "a No stands the co-op down, and it isn't asked to check wires after that, or if never told" {
   tab = open_tab("/")
   doubt_wires_once_told(tab)
   mark_told(tab, [:electric, :town])
@@ -136,7 +135,7 @@ test "it's stood down by a No, and isn't asked to check after that, or if it was
   expect driving.in_hand(tab) == "Job 2" and marks_shown(tab) == ["Town"]
 }
 
-test "a No that has lapsed is a doubt too, but only while wires are asked about" {
+test "a No about wires that has lapsed has the co-op check them, while they're asked about" {
   tab = open_tab("/")
   doubt_wires_once_told(tab)
   tab.click("Pothole")

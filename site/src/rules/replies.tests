@@ -37,7 +37,10 @@ test "a danger, or a doubt about one, holds anywhere" (now: Area?, road: Road, w
   }
 }
 
-test "nothing else carries over to another road" (answer: Answer, question: Question) {
+test "only a danger, or a doubt about one, carries over to another road" (
+  answer: Answer,
+  question: Question,
+) {
   carried = after_change(answer, area(100, 200, 16, 24), road: :quarry, about: question)
   expect (carried is none) == (answer == :no or question is :driveway(_))
 }

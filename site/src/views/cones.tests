@@ -7,7 +7,7 @@ fn mark_shown(tab: BrowserTab) -> Text { tab.texts(css(".cones p")).join("") }
 
 const secured = "Secured on Mar 1, 2027. Take back"
 
-test "the mark counts inside its ground and against its hazards, and no edit erases it" {
+test "a secured mark counts inside its ground and against its hazards, and no edit erases it" {
   tab = open_tab("/")
   expect tab.count(css(".cones")) == 0
   keep_tree(tab)
@@ -35,7 +35,7 @@ test "the mark counts inside its ground and against its hazards, and no edit era
   expect mark_shown(tab) == secured
 }
 
-test "it outlasts an Undo, can be made again on a later day, and can be taken back" {
+test "a secured mark outlasts an Undo, can be made again on a later day, and can be taken back" {
   tab = open_tab("/")
   keep_tree(tab)
   tab.type("Slide along the road", "100")

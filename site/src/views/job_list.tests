@@ -1,4 +1,3 @@
-// The numbered cases are those of the ticket that asked for the list.
 import json
 import test_tabs { BrowserTab, css, open_tab }
 import ../county/examples { Example }
@@ -34,7 +33,7 @@ test "an empty list says how to begin one" {
     and count_shown(tab) == "0 to secure"
 }
 
-test "case 1: the most dangerous job comes first, and the list outlasts its tab" {
+test "the most dangerous job comes first, and the list outlasts its tab" {
   first = open_tab("/")
   keep_ditch(first)
   for example in ["Camp gate pipe", "Nobody's pothole"] {
@@ -66,7 +65,7 @@ test "case 1: the most dangerous job comes first, and the list outlasts its tab"
   }
 }
 
-test "case 2: an answer unsettles just the messages that it changes" {
+test "an answer unsettles just the messages that it changes" {
   tab = open_tab("/")
   keep_ditch(tab)
   mark_told(tab, [:county, :town, :engineer])
@@ -79,7 +78,7 @@ test "case 2: an answer unsettles just the messages that it changes" {
   expect marks_shown(tab) == ["County: {told}", "Town: {told}", "Engineer: {told}"]
 }
 
-test "case 3: those who drop out are stood down, and then count as never told" {
+test "those who drop out are stood down, and then count as never told" {
   tab = open_tab("/")
   keep_ditch(tab)
   mark_told(tab, [:county, :town, :engineer])
@@ -102,7 +101,7 @@ test "case 3: those who drop out are stood down, and then count as never told" {
   expect listed_as(tab) == ("Someone to tell", "County, Town, Engineer")
 }
 
-test "case 4: a site is secured only on its ground, and against the dangers known then" {
+test "a site is secured only on its ground, and against the dangers known then" {
   tab = open_tab("/")
   keep_tree(tab)
   tab.click("Mark secured")
@@ -124,7 +123,7 @@ test "case 4: a site is secured only on its ground, and against the dangers know
   expect marks_shown(tab) == ["Electric: {changed}", "Town: {changed}"]
 }
 
-test "case 7: two tabs share one list, and neither undoes the other's work" {
+test "two tabs share one list, and neither undoes the other's work" {
   (first, second) = (open_tab("/"), open_tab("/"))
   keep_ditch(first)
   keep_tree(second)

@@ -5,7 +5,7 @@ import ../driving {
 
 with test_tabs
 
-test "case 6: a closed job can be read or reopened, but not changed" {
+test "a closed job can be read or reopened, but not changed" {
   tab = open_tab("/")
   keep_waiting_ditch(tab)
   tab.click("Close Job 1")
@@ -59,7 +59,7 @@ fn question_shown(tab: BrowserTab) -> Text { tab.texts(css("dialog p")).join(" "
 
 fn confirm(tab: BrowserTab) { tab.click(css("dialog button", text: "Delete")) }
 
-test "case 6: deleting says who has been told, and the number isn't used again" {
+test "deleting says who has been told, and the number isn't used again" {
   tab = open_tab("/")
   keep_waiting_ditch(tab)
   tab.click("Delete Job 1")
@@ -77,7 +77,7 @@ test "case 6: deleting says who has been told, and the number isn't used again" 
   expect in_hand(later) == "Job 2"
 }
 
-test "the question is asked again if another tab reports a danger meanwhile" {
+test "the question before a delete is asked again if another tab reports a danger meanwhile" {
   (first, second) = (open_tab("/"), open_tab("/"))
   keep_ditch(first)
   open_job(second, 1)
@@ -102,7 +102,7 @@ test "a job that's deleted in another tab stays in hand, unkept, and doesn't com
   expect stored_job(first, 1) == "deleted"
 }
 
-test "nor does it come back from a tab that hadn't heard" {
+test "a deleted job doesn't come back from a tab that hadn't heard of the delete" {
   tab = open_tab("/")
   keep_ditch(tab)
   tab.store(:unsent, "kept/1", "deleted", is_heard: false)
@@ -151,7 +151,7 @@ test "a Yes that's waiting reopens a job that another tab has closed" {
   }
 }
 
-test "so does any other waiting change, but none brings back a job that was deleted" {
+test "any waiting change reopens a job that another tab closed, but none brings back a deleted one" {
   set_time_limit(120s)
   tab = open_tab("/")
   keep_waiting_ditch(tab)
@@ -178,7 +178,7 @@ test "so does any other waiting change, but none brings back a job that was dele
   expect stored_job(tab, 1) == "deleted" and in_hand(tab) == ""
 }
 
-test "so does a danger or a doubt from a tab that hadn't heard of the closing" {
+test "a danger or a doubt from a tab that hadn't heard of the closing reopens the job" {
   tab = open_tab("/")
   keep_waiting_ditch(tab)
   closed = stored_job(tab, 1).replace(`"is_closed":false`, `"is_closed":true`)

@@ -47,7 +47,7 @@ test "a neighbor isn't told that it's her job on a guess" {
   expect copied_for(tab, "Okafor Farm").contains("your job")
 }
 
-test "nor on a yes about damage that has since been cut short of her driveway" {
+test "a neighbor isn't told that it's her job once the damage is cut short of her driveway" {
   tab = open_tab("/")
   answer(tab, "driveway", "yes")
   tab.type("To milepost", "2.356")
@@ -85,7 +85,7 @@ test "a landowner is never sent to a tree in the wires without a warning" {
   expect tab.has_text(letter, "your job") and not tab.has_text(letter, "wires")
 }
 
-test "nor is one sent to the pipe that such a tree has blocked" {
+test "a landowner is warned of the wires even when the tree is reported as a blocked pipe" {
   tab = open_tab("/")
   tab.click("Fallen tree")
   answer(tab, "wires", "yes")
@@ -125,7 +125,7 @@ test "the co-op is called to wires that are on someone else's ground" {
     """
 }
 
-test "the co-op's own portion goes in that message, which doesn't tell it to wait for itself" {
+test "the co-op's own portion goes in its call-out, which doesn't tell it to wait for itself" {
   tab = open_tab("/")
   tab.click("Oak across the road")
   answer(tab, "wires", "yes")

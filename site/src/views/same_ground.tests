@@ -8,7 +8,7 @@ with test_tabs
 
 fn named(tab: BrowserTab) -> List<Text> { tab.texts(css(".same-ground p")) }
 
-test "case 8: a job of any kind that shares a foot is named, and neither answer changes" {
+test "a job of any kind that shares a foot is named, and neither answer changes" {
   tab = open_tab("/")
   keep_tree(tab)
   expect named(tab) == []
@@ -49,8 +49,6 @@ test "a closed job isn't named, nor one at the same mileposts of another road" {
   expect in_hand(tab) == "Job 2" and named(tab) == []
 }
 
-// The cases from here on are those of the ticket that asked for "Add to Job 1".
-
 fn enter_call(tab: BrowserTab, from: Str, to: Str, near: Str, far: Str) {
   tab.click("New job")
   place(tab, from, to)
@@ -59,7 +57,7 @@ fn enter_call(tab: BrowserTab, from: Str, to: Str, near: Str, far: Str) {
   driving.rule_out_hazards(tab)
 }
 
-// This is case 2's second call, which runs past the ditch's end and its far edge.
+// This call runs past the ditch's end and its far edge.
 fn enter_longer_call(tab: BrowserTab) { enter_call(tab, "2.42", "2.45", "20", "30") }
 
 // Which job is in hand, and what its form says of the place.
@@ -77,7 +75,7 @@ fn buttons(tab: BrowserTab) -> List<Text> { tab.texts(css(".same-ground button")
 const longer_call = "Unkept: MP 2.42 to 2.45, south side, 20 and 30"
 const stretched_ditch = "Job 1: MP 2.34 to 2.45, south side, 17 and 30"
 
-test "adding, case 1: a call inside the job changes nothing, and uses no number" {
+test "adding a call that's inside the job changes nothing, and uses no number" {
   set_time_limit(120s)
   tab = open_tab("/")
   keep_waiting_ditch(tab)
@@ -91,7 +89,7 @@ test "adding, case 1: a call inside the job changes nothing, and uses no number"
   expect in_hand(tab) == "Job 2"
 }
 
-test "adding, case 2: a longer call stretches the job, in every tab" {
+test "adding a longer call stretches the job, in every tab" {
   set_time_limit(120s)
   (tab, other) = (open_tab("/"), open_tab("/"))
   keep_waiting_ditch(tab)
@@ -119,7 +117,7 @@ fn add_longer_call(tab: BrowserTab) -> Text {
   ditch
 }
 
-test "adding, case 3: for ten seconds, Undo puts back both the job and the call" {
+test "for ten seconds, Undo of an addition puts back both the job and the call" {
   set_time_limit(120s)
   tab = open_tab("/")
   ditch = add_longer_call(tab)
@@ -137,7 +135,7 @@ test "adding, case 3: for ten seconds, Undo puts back both the job and the call"
   expect shown(tab) == stretched_ditch and not tab.is_visible("Undo")
 }
 
-test "adding, case 4: a job that comes to cross the centerline is on both sides, with its own date" {
+test "a job that an addition takes over the centerline is on both sides, with its own date" {
   set_time_limit(120s)
   tab = open_tab("/")
   tab.click("Pothole")
@@ -161,7 +159,7 @@ test "adding, case 4: a job that comes to cross the centerline is on both sides,
   expect tab.texts(css(".verdicts b")) == ["MP 0.500–0.520 · 106 × 12 ft"]
 }
 
-test "adding, case 5: it's offered just for an unkept call of the same kind that can be read" {
+test "adding is offered just for an unkept call of the same kind that can be read" {
   set_time_limit(120s)
   tab = open_tab("/")
   keep_waiting_ditch(tab)
@@ -177,7 +175,7 @@ test "adding, case 5: it's offered just for an unkept call of the same kind that
   expect buttons(tab) == ["Open"]
 }
 
-test "adding, case 6: of two jobs that are named, just the chosen one changes" {
+test "of two jobs that are named, an addition changes just the chosen one" {
   set_time_limit(120s)
   tab = open_tab("/")
   keep_waiting_ditch(tab)
@@ -191,7 +189,7 @@ test "adding, case 6: of two jobs that are named, just the chosen one changes" {
   expect stored_job(tab, 1) == ditch
 }
 
-test "adding, case 7: with the storage full, both stay as they were, and nothing waits to be saved" {
+test "an addition that can't be saved leaves the job and the call as they were, and nothing waits" {
   set_time_limit(120s)
   tab = open_tab("/")
   keep_waiting_ditch(tab)
@@ -261,7 +259,7 @@ test "two tabs each add a call to one job, and it takes in all three" {
   }
 }
 
-test "Undo hands a danger back to the second call, and erases no mark" {
+test "Undo of an addition hands a danger back to the second call, and erases no mark" {
   set_time_limit(120s)
   tab = open_tab("/")
   keep_ditch(tab)
@@ -298,7 +296,7 @@ test "an addition can't be undone once the job is closed, or is changed in eithe
   }
 }
 
-test "Undo in a tab that's behind loses neither the call nor another tab's danger" {
+test "Undo of an addition in a tab that's behind loses neither the call nor another tab's danger" {
   set_time_limit(120s)
   tab = open_tab("/")
   _ = add_longer_call(tab)
@@ -309,7 +307,7 @@ test "Undo in a tab that's behind loses neither the call nor another tab's dange
   expect stored_job(tab, 1) == elsewhere and shown(tab) == longer_call
 }
 
-test "an Undo that can't be saved says so, and is saved on another try" {
+test "an addition's Undo that can't be saved says so, and is saved on another try" {
   set_time_limit(120s)
   tab = open_tab("/")
   ditch = add_longer_call(tab)
@@ -358,7 +356,7 @@ test "an addition outlasts an older edit and older answers that wait in another 
   }
 }
 
-test "an Undo that's waiting doesn't take away a Yes that another tab has given again" {
+test "an addition's Undo that's waiting doesn't take away a Yes that another tab has given again" {
   set_time_limit(120s)
   (first, second) = (open_tab("/"), open_tab("/"))
   keep_ditch(first)

@@ -56,7 +56,7 @@ test "pressing New job twice doesn't lose the way back" {
   expect tab.value("From milepost") == "2.34"
 }
 
-test "nor does a look at a second example" {
+test "a look at a second example doesn't lose the way back" {
   tab = open_tab("/")
   place(tab, "3", "3.1")
   tab.click("Oak across the road")

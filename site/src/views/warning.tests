@@ -154,7 +154,7 @@ test "on a phone, the order to secure the oak is in sight at the top, and at the
   }
 }
 
-test "it stays in sight all the way down to the full advice, on any phone" {
+test "the order to secure the site stays in sight all the way down to the full advice, on any phone" {
   set_time_limit(120s)
   (width, height) = each((390, 800), (320, 568), (844, 390))
   tab = open_tab("/")
@@ -170,7 +170,7 @@ test "it stays in sight all the way down to the full advice, on any phone" {
   }
 }
 
-test "as it appears, it neither moves nor hides the control that's in use" {
+test "the order to secure the site neither moves nor hides the control that's in use" {
   set_time_limit(120s)
   (control, key) = each(
     (css("#field-first_offset"), "backspace"),
@@ -191,7 +191,7 @@ test "as it appears, it neither moves nor hides the control that's in use" {
   }
 }
 
-test "nor does it hide a control that the keyboard goes back to" {
+test "the order to secure the site doesn't hide a control that the keyboard goes back to" {
   tab = open_tab("/")
   tab.resize(390, 800)
   tab.click("Oak across the road")
