@@ -82,6 +82,11 @@ pub fn stored_without_turns(tab: BrowserTab, number: Int) -> Text {
   json.encode(Kept { ..json.decode<Kept>(stored_job(tab, number)), turns: Map() })
 }
 
+// What a party's mark can say.
+pub const told = "Told on Mar 1, 2027"
+pub const changed = "Changed since told"
+pub const to_stand_down = "Not yet stood down"
+
 // Each party's name in the order of their messages, with its mark if it has one.
 pub fn marks_shown(tab: BrowserTab) -> List<Text> {
   tab.texts(css(".message h3")).map(title => {
@@ -98,6 +103,8 @@ pub fn mark_told(tab: BrowserTab, parties: [Party]) {
 pub fn letter_to(tab: BrowserTab, party: Party) -> Text {
   tab.texts(css(".message.tint-{party.name} .letter")).join("")
 }
+
+pub fn count_shown(tab: BrowserTab) -> Text { tab.texts(css(".to-secure")).join("") }
 
 pub fn show_jobs(tab: BrowserTab) { tab.click(css("[role=tab]", showing: "Jobs")) }
 

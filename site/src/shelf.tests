@@ -1,7 +1,10 @@
 import clock { FakeClock }
 import random
 import test_tabs { BrowserTab, css, open_tab, wait }
-import ./driving { answer, answers_shown, in_hand, keep_ditch, keep_tree, open_job, stored_job }
+import ./driving {
+  answer, answers_shown, in_hand, keep_ditch, keep_tree, mark_told, open_job, show_jobs, stored_job,
+  told,
+}
 
 with test_tabs
 
@@ -45,6 +48,27 @@ test "a danger that can't be saved still gets its advice, and is saved on anothe
   expect driving.safety_headline(tab) == "secure the site first"
 }
 
+test "two tabs share one list, and neither undoes the other's work" {
+  (first, second) = (open_tab("/"), open_tab("/"))
+  keep_ditch(first)
+  keep_tree(second)
+  expect (in_hand(first), in_hand(second)) == ("Job 1", "Job 2")
+  open_job(second, 1)
+  mark_told(second, [:town])
+  mark_told(first, [:county])
+  for tab in [first, second] {
+    show_jobs(tab)
+    expect tab.texts(css(".title")) == ["Job 2: Fallen tree", "Job 1: Washed-out ditch"]
+    expect tab.texts(css(".untold")) == ["Electric, Town", "Engineer"]
+  }
+
+  before = [1, 2].map(number => stored_job(first, number))
+  first.click("Settle a job")
+  first.click("Camp gate pipe")
+  answer(first, "water", "yes")
+  expect [1, 2].map(number => stored_job(second, number)) == before
+}
+
 test "a tab that has missed another's save undoes none of it" {
   tab = open_tab("/")
   keep_ditch(tab)
@@ -56,15 +80,6 @@ test "a tab that has missed another's save undoes none of it" {
     == elsewhere.replace(`{"work":"ditch"`, `{"work":"pipe"`)
   keep_tree(tab)
   expect in_hand(tab) == "Job 3"
-}
-
-test "Undo is withdrawn once another tab has changed the job" {
-  tab = open_tab("/")
-  keep_ditch(tab)
-  tab.type("Slide along the road", "100")
-  expect tab.is_visible("Undo")
-  tab.store(:unsent, "kept/1", stored_job(tab, 1).replace(`"27"`, `"30"`))
-  expect tab.value("Out to (feet)") == "30" and not tab.is_visible("Undo")
 }
 
 fn has_notice(tab: BrowserTab) -> Bool { tab.count(css(".unsaved")) > 0 }
@@ -183,21 +198,21 @@ test "a job that was saved before changes had an order still opens, and can be c
 test "an older mark that's waiting gives way to a later one" {
   (first, second) = (open_tab("/"), open_tab("/"))
   keep_tree(first)
-  driving.mark_told(first, [:electric])
+  mark_told(first, [:electric])
   answer(first, "wires", "no")
   open_job(second, 1)
   first.set_storage_full(true)
-  driving.mark_told(first, [:electric])
+  mark_told(first, [:electric])
   first.click("Mark secured")
   second.set_storage_full(false)
   answer(second, "wires", "unsure")
   answer(second, "still fall", "yes")
-  driving.mark_told(second, [:electric])
+  mark_told(second, [:electric])
   second.click("Mark secured")
   first.set_storage_full(false)
   first.click("Try again")
   for tab in [first, second] {
-    expect driving.marks_shown(tab) == ["Electric: Told on Mar 1, 2027", "Town"]
+    expect driving.marks_shown(tab) == ["Electric: {told}", "Town"]
     expect driving.listed_as(tab) == ("Someone to tell", "Town")
   }
 }
@@ -215,7 +230,7 @@ test "one Try again saves the waiting changes to every job" {
   tab.set_storage_full(false)
   tab.click("Try again")
   tab.reload()
-  driving.show_jobs(tab)
+  show_jobs(tab)
   expect tab.texts(css(".to_secure .title")) == ["Job 1: Washed-out ditch"]
   expect tab.texts(css(".to_tell .title")) == ["Job 2: Fallen tree"]
   expect tab.texts(css(".to_tell .badge")) == ["Wires", "Secured"]
@@ -254,7 +269,7 @@ test "a job that's already in a browser opens with its marks counting, and is sa
   tab = open_tab("/")
   tab.store(:unsent, "kept/1", secured_and_told_tree)
   open_job(tab, 1)
-  expect driving.marks_shown(tab) == ["Electric: Told on Mar 1, 2027", "Town: Told on Mar 1, 2027"]
+  expect driving.marks_shown(tab) == ["Electric: {told}", "Town: {told}"]
   expect driving.listed_as(tab) == ("Waiting", "Nobody")
   tab.click("Close Job 1")
   expect stored_job(tab, 1) != secured_and_told_tree

@@ -1,7 +1,7 @@
 import test_tabs { BrowserTab, css, open_tab, wait }
 import ./county/book
 import ./county/examples { Example }
-import ./driving
+import ./driving { in_hand, keep_ditch, keep_tree, mark_told, open_job, stored_job }
 
 with test_tabs
 
@@ -86,25 +86,25 @@ test "a danger and a doubt outlast a slide or a drag, and stay behind when anoth
 test "a slide or a drag changes a kept job, the other shortcuts leave it, and Undo returns to it" {
   set_time_limit(120s)
   tab = open_tab("/")
-  driving.keep_tree(tab)
-  own = driving.stored_job(tab, 1)
+  keep_tree(tab)
+  own = stored_job(tab, 1)
   for shortcut in Shortcut.all {
     use(tab, shortcut, 1)
     is_same_job = shortcut is :slider | :map
-    expect driving.in_hand(tab) == if is_same_job { "Job 1" } else { "" }
+    expect in_hand(tab) == if is_same_job { "Job 1" } else { "" }
     expect (driving.stored_without_turns(tab, 1) != own) == is_same_job
     tab.click("Undo")
-    expect driving.in_hand(tab) == "Job 1" and driving.stored_without_turns(tab, 1) == own
+    expect in_hand(tab) == "Job 1" and driving.stored_without_turns(tab, 1) == own
   }
 }
 
 test "an example begins an unkept job, even if the kept one is just like it" {
   tab = open_tab("/")
   tab.click("Keep this job")
-  own = driving.stored_job(tab, 1)
+  own = stored_job(tab, 1)
   tab.click("Ditch at the town line")
   driving.answer(tab, "water", "yes")
-  expect driving.in_hand(tab) == "" and driving.stored_job(tab, 1) == own
+  expect in_hand(tab) == "" and stored_job(tab, 1) == own
 }
 
 test "keeping a job withdraws the Undo of what came before" {
@@ -113,4 +113,64 @@ test "keeping a job withdraws the Undo of what came before" {
   expect tab.is_visible("Undo")
   tab.click("Keep this job")
   expect not tab.is_visible("Undo")
+}
+
+test "closing withdraws the Undo of a slide" {
+  tab = open_tab("/")
+  keep_ditch(tab)
+  tab.type("Slide along the road", "100")
+  tab.click("Mark secured")
+  mark_told(tab, [:county])
+  expect tab.is_visible("Undo")
+  tab.click("Close Job 1")
+  expect not tab.is_visible("Undo")
+}
+
+test "Undo is withdrawn once another tab has changed the job" {
+  tab = open_tab("/")
+  keep_ditch(tab)
+  tab.type("Slide along the road", "100")
+  expect tab.is_visible("Undo")
+  tab.store(:unsent, "kept/1", stored_job(tab, 1).replace(`"27"`, `"30"`))
+  expect tab.value("Out to (feet)") == "30" and not tab.is_visible("Undo")
+}
+
+test "Undo brings back the unkept job that opening another replaced" {
+  tab = open_tab("/")
+  keep_tree(tab)
+  own = stored_job(tab, 1)
+  tab.click("Camp gate pipe")
+  open_job(tab, 1)
+  tab.click("Undo")
+  expect in_hand(tab) == "" and tab.value("From milepost") == "0.596"
+  expect stored_job(tab, 1) == own
+}
+
+test "Undo goes back one step, and is withdrawn once there's newer work" {
+  tab = open_tab("/")
+  tab.click("Camp gate pipe")
+  tab.click("New job")
+  tab.click("Undo")
+  expect tab.value("From milepost") == "0.596"
+  tab.click("New job")
+  expect tab.is_visible("Undo")
+  tab.type("From milepost", "1")
+  expect not tab.is_visible("Undo")
+}
+
+test "pressing New job twice doesn't lose the way back" {
+  tab = open_tab("/")
+  tab.click("New job")
+  tab.click("New job")
+  tab.click("Undo")
+  expect tab.value("From milepost") == "2.34"
+}
+
+test "a look at a second example doesn't lose the way back" {
+  tab = open_tab("/")
+  driving.place(tab, "3", "3.1")
+  tab.click("Oak across the road")
+  tab.click("Camp gate pipe")
+  tab.click("Undo")
+  expect tab.value("From milepost") == "3"
 }

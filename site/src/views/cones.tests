@@ -1,5 +1,5 @@
 import test_tabs { BrowserTab, css, open_tab, wait }
-import ../driving { answer, keep_tree }
+import ../driving { answer, changed, count_shown, keep_tree, listed_as, mark_told, marks_shown }
 
 with test_tabs
 
@@ -53,15 +53,37 @@ test "another kind of damage and another date unsettle the told marks, but not t
   tab = open_tab("/")
   keep_tree(tab)
   tab.click("Mark secured")
-  driving.mark_told(tab, [:electric, :town])
+  mark_told(tab, [:electric, :town])
   tab.click("Blocked pipe")
   driving.date_it(tab, "2027-02-27")
   expect mark_shown(tab) == secured
-  expect driving.marks_shown(tab) == ["Electric: Changed since told", "Town: Changed since told"]
-  expect driving.listed_as(tab).0 == "Someone to tell"
+  expect marks_shown(tab) == ["Electric: {changed}", "Town: {changed}"]
+  expect listed_as(tab).0 == "Someone to tell"
 
   tab.click("Fallen tree")
   tab.click("Today")
   expect driving.answers_shown(tab) == ["Yes", "No", "No"]
-  expect driving.listed_as(tab).0 == "Waiting"
+  expect listed_as(tab).0 == "Waiting"
+}
+
+test "a site is secured only on its ground, and against the dangers known then" {
+  tab = open_tab("/")
+  keep_tree(tab)
+  tab.click("Mark secured")
+  expect listed_as(tab).0 == "Someone to tell" and driving.is_told_to_call_911(tab)
+  expect count_shown(tab) == "0 to secure"
+  tab.type("To milepost", "3.004")
+  expect listed_as(tab).0 == "Someone to tell"
+  tab.type("To milepost", "3.01")
+  expect listed_as(tab).0 == "Secure the site" and count_shown(tab) == "1 to secure"
+  tab.type("To milepost", "3.005")
+  mark_told(tab, [:electric, :town])
+  expect listed_as(tab).0 == "Waiting"
+  tab.type("From milepost", "")
+  expect listed_as(tab).0 == "Secure the site" and marks_shown(tab) == []
+  tab.type("From milepost", "3")
+  expect listed_as(tab).0 == "Waiting"
+  answer(tab, "still fall", "yes")
+  expect listed_as(tab).0 == "Secure the site"
+  expect marks_shown(tab) == ["Electric: {changed}", "Town: {changed}"]
 }

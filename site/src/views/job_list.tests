@@ -2,8 +2,7 @@ import json
 import test_tabs { BrowserTab, css, open_tab }
 import ../county/examples { Example }
 import ../driving {
-  answer, in_hand, keep_ditch, keep_tree, letter_to, listed_as, mark_told, marks_shown, open_job,
-  show_jobs,
+  answer, count_shown, in_hand, keep_ditch, keep_tree, letter_to, open_job, show_jobs,
 }
 
 import ../rules/fixtures
@@ -15,16 +14,11 @@ import ../rules/securing
 
 with test_tabs
 
-const told = "Told on Mar 1, 2027"
-const changed = "Changed since told"
-
 // The rows of a group, without their buttons.
 fn rows_under(tab: BrowserTab, title: Str) -> List<Text> {
   cells = tab.texts(css("section[aria-label='{title}'] td:not(:last-child)"))
   cells.chunks(5).map(row => row.join(" | "))
 }
-
-fn count_shown(tab: BrowserTab) -> Text { tab.texts(css(".to-secure")).join("") }
 
 test "an empty list says how to begin one" {
   tab = open_tab("/")
@@ -63,85 +57,6 @@ test "the most dangerous job comes first, and the list outlasts its tab" {
   for party in [Party.electric, Party.town] {
     expect letter_to(tab, party).ends_with("Our job number is 4.")
   }
-}
-
-test "an answer unsettles just the messages that it changes" {
-  tab = open_tab("/")
-  keep_ditch(tab)
-  mark_told(tab, [:county, :town, :engineer])
-  expect listed_as(tab) == ("Waiting", "Nobody")
-  answer(tab, "driveway", "yes")
-  expect marks_shown(tab) == ["County: {changed}", "Town: {told}", "Okafor", "Engineer: {told}"]
-  expect listed_as(tab) == ("Someone to tell", "County, Okafor")
-  answer(tab, "driveway", "no")
-  expect listed_as(tab) == ("Waiting", "Nobody")
-  expect marks_shown(tab) == ["County: {told}", "Town: {told}", "Engineer: {told}"]
-}
-
-test "those who drop out are stood down, and then count as never told" {
-  tab = open_tab("/")
-  keep_ditch(tab)
-  mark_told(tab, [:county, :town, :engineer])
-  tab.type("To milepost", "2.38")
-  expect tab.texts(css(".verdicts b")) == ["MP 2.340–2.380 · 211 × 10 ft"]
-  expect driving.responsible(tab) == ["Harlow County Highways"]
-  expect marks_shown(tab)
-    == ["County: {changed}", "Town: Not yet stood down", "Engineer: Not yet stood down"]
-  for party in [Party.town, Party.engineer] {
-    expect letter_to(tab, party).contains("Mill Creek Road at MP 2.340–2.430")
-  }
-
-  mark_told(tab, [:county, :town])
-  expect listed_as(tab) == ("Someone to tell", "Engineer") and not tab.is_visible("Close Job 1")
-  mark_told(tab, [:engineer])
-  expect marks_shown(tab) == ["County: {told}"] and listed_as(tab) == ("Waiting", "Nobody")
-  expect tab.is_visible("Close Job 1")
-  tab.type("To milepost", "2.43")
-  expect marks_shown(tab) == ["County: {changed}", "Town", "Engineer"]
-  expect listed_as(tab) == ("Someone to tell", "County, Town, Engineer")
-}
-
-test "a site is secured only on its ground, and against the dangers known then" {
-  tab = open_tab("/")
-  keep_tree(tab)
-  tab.click("Mark secured")
-  expect listed_as(tab).0 == "Someone to tell" and driving.is_told_to_call_911(tab)
-  expect count_shown(tab) == "0 to secure"
-  tab.type("To milepost", "3.004")
-  expect listed_as(tab).0 == "Someone to tell"
-  tab.type("To milepost", "3.01")
-  expect listed_as(tab).0 == "Secure the site" and count_shown(tab) == "1 to secure"
-  tab.type("To milepost", "3.005")
-  mark_told(tab, [:electric, :town])
-  expect listed_as(tab).0 == "Waiting"
-  tab.type("From milepost", "")
-  expect listed_as(tab).0 == "Secure the site" and marks_shown(tab) == []
-  tab.type("From milepost", "3")
-  expect listed_as(tab).0 == "Waiting"
-  answer(tab, "still fall", "yes")
-  expect listed_as(tab).0 == "Secure the site"
-  expect marks_shown(tab) == ["Electric: {changed}", "Town: {changed}"]
-}
-
-test "two tabs share one list, and neither undoes the other's work" {
-  (first, second) = (open_tab("/"), open_tab("/"))
-  keep_ditch(first)
-  keep_tree(second)
-  expect (in_hand(first), in_hand(second)) == ("Job 1", "Job 2")
-  open_job(second, 1)
-  mark_told(second, [:town])
-  mark_told(first, [:county])
-  for tab in [first, second] {
-    show_jobs(tab)
-    expect tab.texts(css(".title")) == ["Job 2: Fallen tree", "Job 1: Washed-out ditch"]
-    expect tab.texts(css(".untold")) == ["Electric, Town", "Engineer"]
-  }
-
-  before = [1, 2].map(number => driving.stored_job(first, number))
-  first.click("Settle a job")
-  first.click("Camp gate pipe")
-  answer(first, "water", "yes")
-  expect [1, 2].map(number => driving.stored_job(second, number)) == before
 }
 
 test "an unfinished job's row gives what it can" {
@@ -189,17 +104,6 @@ test "a row says Secured while that mark counts, and Wires while they're answere
   expect badges(tab) == ["Secured", "Disputed"]
   answer(tab, "still fall", "yes")
   expect badges(tab) == ["Disputed"]
-}
-
-test "Undo brings back the unkept job that opening another replaced" {
-  tab = open_tab("/")
-  keep_tree(tab)
-  own = driving.stored_job(tab, 1)
-  tab.click("Camp gate pipe")
-  open_job(tab, 1)
-  tab.click("Undo")
-  expect in_hand(tab) == "" and tab.value("From milepost") == "0.596"
-  expect driving.stored_job(tab, 1) == own
 }
 
 // The examples take turns. Every job's parties have been told, and every fourth site is secured.

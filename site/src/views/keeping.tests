@@ -1,6 +1,7 @@
 import test_tabs { BrowserTab, css, open_tab }
 import ../driving {
-  in_hand, keep_ditch, keep_waiting_ditch, listed_as, mark_told, open_job, show_jobs, stored_job,
+  changed, in_hand, keep_ditch, keep_waiting_ditch, listed_as, mark_told, open_job, show_jobs,
+  stored_job,
 }
 
 with test_tabs
@@ -27,17 +28,6 @@ test "a closed job can be read or reopened, but not changed" {
   tab.click("Reopen Job 1")
   expect listed_as(tab).0 == "Waiting"
   expect tab.count(css(".desk :is(input, select):disabled")) == 0
-}
-
-test "closing withdraws the Undo of a slide" {
-  tab = open_tab("/")
-  keep_ditch(tab)
-  tab.type("Slide along the road", "100")
-  tab.click("Mark secured")
-  mark_told(tab, [:county])
-  expect tab.is_visible("Undo")
-  tab.click("Close Job 1")
-  expect not tab.is_visible("Undo")
 }
 
 test "a tab that's behind can't close a job that needs work, or change one that's closed" {
@@ -147,7 +137,7 @@ test "a Yes that's waiting reopens a job that another tab has closed" {
   for tab in [first, second] {
     expect listed_as(tab).0 == "Secure the site" and tab.count(css(".unsaved")) == 0
     expect driving.marks_shown(tab)
-      == ["County", "Town", "Engineer"].map(party => "{party}: Changed since told")
+      == ["County", "Town", "Engineer"].map(party => "{party}: {changed}")
   }
 }
 

@@ -35,32 +35,3 @@ test "a new job forgets the last one's answers" {
   tab.type("Feet from center", "20")
   expect responsible(tab) == ["Disputed: County or Okafor"]
 }
-
-test "Undo goes back one step, and is withdrawn once there's newer work" {
-  tab = open_tab("/")
-  tab.click("Camp gate pipe")
-  tab.click("New job")
-  tab.click("Undo")
-  expect tab.value("From milepost") == "0.596"
-  tab.click("New job")
-  expect tab.is_visible("Undo")
-  tab.type("From milepost", "1")
-  expect not tab.is_visible("Undo")
-}
-
-test "pressing New job twice doesn't lose the way back" {
-  tab = open_tab("/")
-  tab.click("New job")
-  tab.click("New job")
-  tab.click("Undo")
-  expect tab.value("From milepost") == "2.34"
-}
-
-test "a look at a second example doesn't lose the way back" {
-  tab = open_tab("/")
-  place(tab, "3", "3.1")
-  tab.click("Oak across the road")
-  tab.click("Camp gate pipe")
-  tab.click("Undo")
-  expect tab.value("From milepost") == "3"
-}
