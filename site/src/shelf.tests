@@ -5,6 +5,7 @@ import ./driving {
   answer, answers_shown, in_hand, keep_ditch, keep_tree, mark_told, open_job, show_jobs, stored_job,
   told,
 }
+import ./other_tab
 
 with test_tabs
 
@@ -72,12 +73,12 @@ test "two tabs share one list, and neither undoes the other's work" {
 test "a tab that has missed another's save undoes none of it" {
   tab = open_tab("/")
   keep_ditch(tab)
-  elsewhere = stored_job(tab, 1).replace(`"answer":"no"`, `"answer":"yes"`)
-  tab.store(:unsent, "kept/1", elsewhere, is_heard: false)
-  tab.store(:unsent, "kept/2", elsewhere.replace(`"number":1`, `"number":2`), is_heard: false)
+  elsewhere = other_tab.made_dangerous(stored_job(tab, 1))
+  other_tab.saves_unheard(tab, 1, elsewhere)
+  other_tab.saves_unheard(tab, 2, other_tab.renumbered(elsewhere, 2))
   tab.click("Blocked pipe")
   expect driving.stored_without_turns(tab, 1)
-    == elsewhere.replace(`{"work":"ditch"`, `{"work":"pipe"`)
+    == other_tab.edited(elsewhere, form => Entry { ..form, work: :pipe })
   keep_tree(tab)
   expect in_hand(tab) == "Job 3"
 }
@@ -188,7 +189,7 @@ test "a job that was saved before changes had an order still opens, and can be c
   keep_ditch(tab)
   earlier = stored_job(tab, 1).replace(`,"turns":[]`, "")
   expect not earlier.contains("turns")
-  tab.store(:unsent, "kept/1", earlier)
+  other_tab.saves(tab, 1, earlier)
   expect answers_shown(tab) == ["No", "No", "No", "No"]
   answer(tab, "water", "yes")
   tab.reload()
@@ -267,7 +268,7 @@ const secured_and_told_tree = [
 
 test "a job that's already in a browser opens with its marks counting, and is saved in that layout" {
   tab = open_tab("/")
-  tab.store(:unsent, "kept/1", secured_and_told_tree)
+  other_tab.saves(tab, 1, secured_and_told_tree)
   open_job(tab, 1)
   expect driving.marks_shown(tab) == ["Electric: {told}", "Town: {told}"]
   expect driving.listed_as(tab) == ("Waiting", "Nobody")

@@ -2,6 +2,7 @@ import test_tabs { BrowserTab, css, open_tab, wait }
 import ./county/book
 import ./county/examples { Example }
 import ./driving { in_hand, keep_ditch, keep_tree, mark_told, open_job, stored_job }
+import ./other_tab
 
 with test_tabs
 
@@ -131,7 +132,11 @@ test "Undo is withdrawn once another tab has changed the job" {
   keep_ditch(tab)
   tab.type("Slide along the road", "100")
   expect tab.is_visible("Undo")
-  tab.store(:unsent, "kept/1", stored_job(tab, 1).replace(`"27"`, `"30"`))
+  other_tab.saves(tab, 1, other_tab.edited(stored_job(tab, 1), form => Entry {
+    ..form,
+    second_offset: "30",
+  }))
+
   expect tab.value("Out to (feet)") == "30" and not tab.is_visible("Undo")
 }
 

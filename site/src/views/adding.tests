@@ -4,6 +4,8 @@ import ../driving {
   answer, answers_shown, changed, in_hand, keep_ditch, keep_tree, keep_waiting_ditch, listed_as,
   marks_shown, place, responsible, stored_job, stored_without_turns,
 }
+import ../other_tab
+import ../rules/entry { Entry }
 
 with test_tabs
 
@@ -187,20 +189,20 @@ test "a tab that's behind adds to the job as it was last saved, or says that it 
   ditch = stored_job(tab, 1)
   enter_longer_call(tab)
   for elsewhere in [
-    "deleted",
-    ditch.replace(`"is_closed":false`, `"is_closed":true`),
-    ditch.replace(`"2.43"`, `"2.4"`),
-    ditch.replace(`{"work":"ditch"`, `{"work":"pipe"`),
+    other_tab.deleted,
+    other_tab.closed(ditch),
+    other_tab.edited(ditch, form => Entry { ..form, to: "2.4" }),
+    other_tab.edited(ditch, form => Entry { ..form, work: :pipe }),
   ] {
-    tab.store(:unsent, "kept/1", elsewhere, is_heard: false)
+    other_tab.saves_unheard(tab, 1, elsewhere)
     tab.click("Add to Job 1")
     expect tab.has_text(css(".toast[data-kind=error]"), "Job 1 has just changed")
     expect stored_job(tab, 1) == elsewhere and shown(tab) == longer_call
     expect not tab.is_visible("Add to Job 1")
-    tab.store(:unsent, "kept/1", ditch)
+    other_tab.saves(tab, 1, ditch)
   }
 
-  tab.store(:unsent, "kept/1", ditch.replace(`"2.34"`, `"2.3"`), is_heard: false)
+  other_tab.saves_unheard(tab, 1, other_tab.edited(ditch, form => Entry { ..form, from: "2.3" }))
   tab.click("Add to Job 1")
   expect shown(tab) == "Job 1: MP 2.3 to 2.45, south side, 17 and 30"
 }
@@ -239,7 +241,7 @@ test "an addition can't be undone once the job is closed, or is changed in eithe
   keep_waiting_ditch(tab)
   ditch = stored_job(tab, 1)
   for turn in 0..4 {
-    tab.store(:unsent, "kept/1", ditch)
+    other_tab.saves(tab, 1, ditch)
     enter_call(tab, "2.37", "2.39", "20", "24")
     tab.click("Add to Job 1")
     expect tab.is_visible("Undo")
@@ -247,7 +249,10 @@ test "an addition can't be undone once the job is closed, or is changed in eithe
       0 => tab.click("Close Job 1")
       1 => answer(tab, "water", "yes")
       2 => answer(tab, "water", "no")
-      else => tab.store(:unsent, "kept/1", ditch.replace(`"27"`, `"28"`))
+      else => other_tab.saves(tab, 1, other_tab.edited(ditch, form => Entry {
+        ..form,
+        second_offset: "28",
+      }))
     }
 
     expect not tab.is_visible("Undo")
@@ -258,8 +263,8 @@ test "Undo of an addition in a tab that's behind loses neither the call nor anot
   set_time_limit(120s)
   tab = open_tab("/")
   _ = add_longer_call(tab)
-  elsewhere = stored_job(tab, 1).replace(`"answer":"no"`, `"answer":"yes"`)
-  tab.store(:unsent, "kept/1", elsewhere, is_heard: false)
+  elsewhere = other_tab.made_dangerous(stored_job(tab, 1))
+  other_tab.saves_unheard(tab, 1, elsewhere)
   tab.click("Undo")
   expect tab.is_visible("Job 1 has just changed, so it wasn't put back.")
   expect stored_job(tab, 1) == elsewhere and shown(tab) == longer_call

@@ -5,6 +5,7 @@ import ../driving {
   answer, count_shown, in_hand, keep_ditch, keep_tree, letter_to, open_job, show_jobs,
 }
 
+import ../other_tab
 import ../rules/fixtures
 import ../rules/kept { Kept }
 import ../rules/parties { Party }
@@ -106,99 +107,14 @@ test "a row says Secured while that mark counts, and Wires while they're answere
   expect badges(tab) == ["Disputed"]
 }
 
-// The examples take turns. Every job's parties have been told, and every fourth site is secured.
-fn storm_job(number: Int) -> Kept {
-  today = fixtures.date("2027-03-01")
-  var kept = Kept { number, form: Example.all[number % 6].entry(today) }
-  :ready(found) = kept.form.read(today) else panic("an example can't be read")
-  for message in outbox.of_kept(kept, found, portions.divide(book.all, found)) {
-    kept.told[message.party] = [message.told_on(today)]
-  }
-
-  if number % 4 == 0 { kept.secured = securing.mark(found, today) }
-  kept
-}
-
-pub fn after_a_storm(jobs: Int) -> BrowserTab {
-  tab = open_tab("/")
-  for number in 1..=jobs {
-    tab.store(:unsent, "kept/{number}", json.encode(storm_job(number)), is_heard: false)
-  }
-
-  tab.reload()
-  tab
-}
-
-test "200 jobs fit a phone, and the pages of a group hold all its jobs in order" {
-  set_time_limit(120s)
-  tab = after_a_storm(200)
-  tab.resize(320, 568)
-  expect not tab.overflows_horizontally(css("html"))
-  show_jobs(tab)
-  expect count_shown(tab) == "150 to secure"
-  for part in ["html", "[role=tablist]"] { expect not tab.overflows_horizontally(css(part)) }
-
-  var listed = tab.texts(css(".to_secure .title"))
-  while tab.is_enabled(css(".to_secure [aria-label='Next page']")) {
-    tab.click(css(".to_secure [aria-label='Next page']"))
-    listed.extend(tab.texts(css(".to_secure .title")))
-  }
-
-  // The oak and the two lots of potholes are on the road.
-  unsecured = List.filled_by(200, at => at + 1).filter(number => number % 4 != 0)
-  in_order = unsecured.filter(number => number % 6 is 1 | 2 | 5)
-    + unsecured.filter(number => number % 6 is 0 | 3 | 4)
-  expect listed.map(title => "{title.cut(':').0}") == in_order.map(number => "Job {number}")
-
-  tab.resize(844, 390)
-  expect tab.bounding_boxes(css(".buttons")).all(box => box.x + box.width <= 844.0 - 16.0)
-  tab.resize(320, 568)
-  tab.click("Open Job 198")
-  expect in_hand(tab) == "Job 198"
-  for part in ["html", ".job-bar"] { expect not tab.overflows_horizontally(css(part)) }
-}
-
-test "among 200 jobs, a call as big as the whole road changes just the one that it's added to" {
-  set_time_limit(120s)
-  tab = after_a_storm(200)
-  driving.place(tab, "0", "3.6")
-  tab.click("both sides")
-  for side in ["north", "south"] { tab.type("Feet {side} of center", "100") }
-  tab.click("Add to Job 198")
-  expect in_hand(tab) == "Job 198" and tab.value("To milepost") == "3.6"
-  for number in 1..=200 {
-    expect (driving.stored_job(tab, number) == json.encode(storm_job(number))) == (number != 198)
-  }
-
-  expect tab.stored(:unsent, "kept/201") is none
-}
-
-test "clicking and typing at random in a kept job, with a second tab open, breaks nothing" {
-  set_time_limit(120s)
-  tab = after_a_storm(4)
-  other = open_tab("/")
-  open_job(tab, 4)
-  tab.run_random_steps(60)
-  tab.reload()
-  for one in [tab, other] { show_jobs(one) }
-  expect tab.texts(css(".job-list td")) == other.texts(css(".job-list td"))
-}
-
-// Job 1 is in the wires.
-fn oak_job(number: Int) -> Text {
-  var form = Example.oak.entry(fixtures.date("2027-03-01"))
-  if number == 1 { form = fixtures.answered(form, :hazard(:wires), :yes) }
-  json.encode(Kept { number, form })
-}
-
-fn list_of_oaks(count: Int) -> BrowserTab {
+// Opens a browser that already has jobs 1 to `count`.
+fn open_with(count: Int, job_numbered: fn(Int) -> Kept) -> BrowserTab {
   tab = open_tab("/")
   for number in 1..=count {
-    tab.store(:unsent, "kept/{number}", oak_job(number), is_heard: false)
+    other_tab.saves_unheard(tab, number, json.encode(job_numbered(number)))
   }
 
   tab.reload()
-  show_jobs(tab)
   tab
 }
 
@@ -218,6 +134,76 @@ fn within_reach(tab: BrowserTab) -> List<Text> {
   listed
 }
 
+// The examples take turns. Every job's parties have been told, and every fourth site is secured.
+fn storm_job(number: Int) -> Kept {
+  today = fixtures.date("2027-03-01")
+  var kept = Kept { number, form: Example.all[number % 6].entry(today) }
+  :ready(found) = kept.form.read(today) else panic("an example can't be read")
+  for message in outbox.of_kept(kept, found, portions.divide(book.all, found)) {
+    kept.told[message.party] = [message.told_on(today)]
+  }
+
+  if number % 4 == 0 { kept.secured = securing.mark(found, today) }
+  kept
+}
+
+test "200 jobs fit a phone, and the pages of a group hold all its jobs in order" {
+  set_time_limit(120s)
+  tab = open_with(200, storm_job)
+  tab.resize(320, 568)
+  expect not tab.overflows_horizontally(css("html"))
+  show_jobs(tab)
+  expect count_shown(tab) == "150 to secure"
+  for part in ["html", "[role=tablist]"] { expect not tab.overflows_horizontally(css(part)) }
+
+  // The oak and the two lots of potholes are on the road.
+  unsecured = List.filled_by(200, at => at + 1).filter(number => number % 4 != 0)
+  in_order = unsecured.filter(number => number % 6 is 1 | 2 | 5)
+    + unsecured.filter(number => number % 6 is 0 | 3 | 4)
+  expect within_reach(tab).map(title => "{title.cut(':').0}")
+    == in_order.map(number => "Job {number}")
+
+  tab.resize(844, 390)
+  expect tab.bounding_boxes(css(".buttons")).all(box => box.x + box.width <= 844.0 - 16.0)
+  tab.resize(320, 568)
+  tab.click("Open Job 198")
+  expect in_hand(tab) == "Job 198"
+  for part in ["html", ".job-bar"] { expect not tab.overflows_horizontally(css(part)) }
+}
+
+test "among 200 jobs, a call as big as the whole road changes just the one that it's added to" {
+  set_time_limit(120s)
+  tab = open_with(200, storm_job)
+  driving.place(tab, "0", "3.6")
+  tab.click("both sides")
+  for side in ["north", "south"] { tab.type("Feet {side} of center", "100") }
+  tab.click("Add to Job 198")
+  expect in_hand(tab) == "Job 198" and tab.value("To milepost") == "3.6"
+  for number in 1..=200 {
+    expect (driving.stored_job(tab, number) == json.encode(storm_job(number))) == (number != 198)
+  }
+
+  expect tab.stored(:unsent, "kept/201") is none
+}
+
+test "clicking and typing at random in a kept job, with a second tab open, breaks nothing" {
+  set_time_limit(120s)
+  tab = open_with(4, storm_job)
+  other = open_tab("/")
+  open_job(tab, 4)
+  tab.run_random_steps(60)
+  tab.reload()
+  for one in [tab, other] { show_jobs(one) }
+  expect tab.texts(css(".job-list td")) == other.texts(css(".job-list td"))
+}
+
+// Job 1 is in the wires.
+fn oak_job(number: Int) -> Kept {
+  var form = Example.oak.entry(fixtures.date("2027-03-01"))
+  if number == 1 { form = fixtures.answered(form, :hazard(:wires), :yes) }
+  Kept { number, form }
+}
+
 fn oaks(count: Int, without: Int = 0) -> List<Text> {
   numbers = List.filled_by(count, at => at + 1).filter(number => number != without)
   numbers.map(number => "Job {number}: Fallen tree")
@@ -226,7 +212,8 @@ fn oaks(count: Int, without: Int = 0) -> List<Text> {
 test "26 jobs at 10 to a page can all be reached once one is deleted, or secured in another tab" {
   set_time_limit(120s)
   (gone, is_deleted) = each((26, true), (2, true), (26, false))
-  tab = list_of_oaks(26)
+  tab = open_with(26, oak_job)
+  show_jobs(tab)
   tab.type(css(".to_secure select"), "10")
   if gone == 26 { expect turn_to(tab, "Next") and turn_to(tab, "Next") }
   if is_deleted {
@@ -246,14 +233,15 @@ test "26 jobs at 10 to a page can all be reached once one is deleted, or secured
 
 test "at any page size, every job is within reach as another tab shrinks or grows its group" {
   set_time_limit(5m)
-  tab = list_of_oaks(26)
+  tab = open_with(26, oak_job)
+  show_jobs(tab)
   tab.type(css(".to_secure select"), each("10", "25", "50"))
 
   // Each look leaves the list on its last page.
   for count in [51, 50, 26, 25, 21, 20, 11, 10, 1, 11, 25, 26, 51, 3] {
     for number in 1..=51 {
-      text = if number <= count { oak_job(number) } else { "deleted" }
-      if tab.stored(:unsent, "kept/{number}") != text { tab.store(:unsent, "kept/{number}", text) }
+      text = if number <= count { json.encode(oak_job(number)) } else { other_tab.deleted }
+      if tab.stored(:unsent, "kept/{number}") != text { other_tab.saves(tab, number, text) }
     }
 
     expect within_reach(tab) == oaks(count)

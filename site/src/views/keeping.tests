@@ -3,6 +3,7 @@ import ../driving {
   changed, in_hand, keep_ditch, keep_waiting_ditch, listed_as, mark_told, open_job, show_jobs,
   stored_job,
 }
+import ../other_tab
 
 with test_tabs
 
@@ -34,13 +35,13 @@ test "a tab that's behind can't close a job that needs work, or change one that'
   tab = open_tab("/")
   keep_waiting_ditch(tab)
   waiting = stored_job(tab, 1)
-  tab.store(:unsent, "kept/1", waiting.replace(`"answer":"no"`, `"answer":"yes"`), is_heard: false)
+  other_tab.saves_unheard(tab, 1, other_tab.made_dangerous(waiting))
   tab.click("Close Job 1")
   expect listed_as(tab).0 == "Secure the site"
 
-  tab.store(:unsent, "kept/1", waiting)
-  closed = waiting.replace(`"is_closed":false`, `"is_closed":true`)
-  tab.store(:unsent, "kept/1", closed, is_heard: false)
+  other_tab.saves(tab, 1, waiting)
+  closed = other_tab.closed(waiting)
+  other_tab.saves_unheard(tab, 1, closed)
   tab.click("Pothole")
   expect stored_job(tab, 1) == closed and listed_as(tab).0 == "Closed"
 }
@@ -89,21 +90,23 @@ test "a job that's deleted in another tab stays in hand, unkept, and doesn't com
   expect second.has_text(css(".job-bar"), "Job 1 is no longer on the list.")
   expect driving.safety_headline(second) == "secure the site first"
   second.type("To milepost", "2.5")
-  expect stored_job(first, 1) == "deleted"
+  expect stored_job(first, 1) == other_tab.deleted
 }
 
 test "a deleted job doesn't come back from a tab that hadn't heard of the delete" {
   tab = open_tab("/")
   keep_ditch(tab)
-  tab.store(:unsent, "kept/1", "deleted", is_heard: false)
+  other_tab.saves_unheard(tab, 1, other_tab.deleted)
   driving.answer(tab, "water", "yes")
-  expect stored_job(tab, 1) == "deleted" and in_hand(tab) == "" and tab.count(css(".unsaved")) == 0
+  expect stored_job(tab, 1) == other_tab.deleted
+    and in_hand(tab) == ""
+    and tab.count(css(".unsaved")) == 0
   expect driving.safety_headline(tab) == "secure the site first"
 }
 
 test "a job that can't be read is named, and isn't overwritten" {
   tab = open_tab("/")
-  tab.store(:unsent, "kept/1", `{"number":1}`)
+  other_tab.saves(tab, 1, `{"number":1}`)
   keep_ditch(tab)
   expect in_hand(tab) == "Job 2" and stored_job(tab, 1) == `{"number":1}`
   show_jobs(tab)
@@ -146,14 +149,14 @@ test "any waiting change reopens a job that another tab closed, but none brings 
   tab = open_tab("/")
   keep_waiting_ditch(tab)
   waiting = stored_job(tab, 1)
-  closed = waiting.replace(`"is_closed":false`, `"is_closed":true`)
+  closed = other_tab.closed(waiting)
   for control in ["Blocked pipe", "Mark secured", "Take back the mark for Town of Alder"] {
-    tab.store(:unsent, "kept/1", waiting)
+    other_tab.saves(tab, 1, waiting)
     tab.set_storage_full(true)
     tab.click(control)
     own = tab.texts(css(".desk"))
     tab.set_storage_full(false)
-    tab.store(:unsent, "kept/1", closed)
+    other_tab.saves(tab, 1, closed)
     expect tab.texts(css(".desk")) == own and not tab.is_visible("Reopen Job 1")
     tab.click("Try again")
     tab.reload()
@@ -163,16 +166,16 @@ test "any waiting change reopens a job that another tab closed, but none brings 
   tab.set_storage_full(true)
   driving.answer(tab, "water", "yes")
   tab.set_storage_full(false)
-  tab.store(:unsent, "kept/1", "deleted", is_heard: false)
+  other_tab.saves_unheard(tab, 1, other_tab.deleted)
   tab.click("Try again")
-  expect stored_job(tab, 1) == "deleted" and in_hand(tab) == ""
+  expect stored_job(tab, 1) == other_tab.deleted and in_hand(tab) == ""
 }
 
 test "a danger or a doubt from a tab that hadn't heard of the closing reopens the job" {
   tab = open_tab("/")
   keep_waiting_ditch(tab)
-  closed = stored_job(tab, 1).replace(`"is_closed":false`, `"is_closed":true`)
-  tab.store(:unsent, "kept/1", closed, is_heard: false)
+  closed = other_tab.closed(stored_job(tab, 1))
+  other_tab.saves_unheard(tab, 1, closed)
   driving.answer(tab, "water", each("yes", "unsure"))
   tab.reload()
   expect listed_as(tab).0 == "Secure the site"

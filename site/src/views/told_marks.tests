@@ -4,6 +4,7 @@ import ../driving {
   answer, changed, keep_ditch, listed_as, mark_told, marks_shown, to_stand_down, told,
 }
 import ../rules/parties { Party }
+import ../other_tab
 
 with test_tabs
 
@@ -125,7 +126,7 @@ test "on any button for a mark, two presses within half a second do what one doe
     var outcomes = List<Text>()
     for gaps in [List<Duration>(), [0ms], [490ms]] {
       wait(1s)
-      tab.store(:unsent, "kept/1", marked)
+      other_tab.saves(tab, 1, marked)
       tab.hover(button)
       for gap in [0ms] + gaps {
         wait(gap)
