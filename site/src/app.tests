@@ -17,6 +17,39 @@ test "the page opens on the ditch that runs past a driveway to the town line" {
   ]
 }
 
+test "the README's example runs as shown, in winter and in summer" with Clock = FakeClock() {
+  Clock.jump_after(0s, 24h * each(0, 120, 365 * 10))
+  tab = open_tab("/")
+  tab.click("New job")
+  tab.click("Washed-out ditch")
+  tab.type("Road", "Mill Creek Road")
+  place(tab, "2.36", "2.39")
+  tab.click("south side")
+  tab.type("Feet from center", "17")
+  tab.type("Out to (feet)", "27")
+  driving.date_it(tab, "2026-12-01")
+  driving.rule_out_hazards(tab)
+  expect responsible(tab)[0] == "Disputed: County or Okafor"
+  answer(tab, "Okafor driveway", "yes")
+  expect driving.safety_headline(tab) == "no danger to traffic reported"
+  expect responsible(tab) == ["Okafor Farm", "Harlow County Highways", "Town of Alder"]
+  expect tab.texts(css(".verdicts b"))
+    == ["MP 2.360–2.365 · 26 × 10 ft", "MP 2.365–2.380 · 79 × 10 ft", "MP 2.380–2.390 · 53 × 10 ft"]
+  for at, record in ["DP-33", "RW-102", "AG-11"] {
+    expect tab.texts(css(".why"))[at].contains(record)
+  }
+
+  tab.click("Copy the message to Town of Alder")
+  expect tab.copied() == """
+    Alder public works: on Dec 1, 2026, a county crew found a washed-out ditch on Mill Creek Road at MP 2.360–2.390.
+
+    By the county's records, this is your job:
+    • MP 2.380–2.390, 17–27 ft south of center (53 × 10 ft). An agreement covers ditches and pipes here (AG-11, Winter plow turnaround).
+
+    Please tell us at 555-0100 when your crew can get to it.
+    """
+}
+
 test "the town's winter agreement holds only for its dates" with Clock = FakeClock() {
   Clock.jump_after(0s, 24h * 365 * 8)  // By 2035, all of these days have come.
   tab = open_tab("/")
